@@ -1,0 +1,3 @@
+// Rollback for two-player games.
+
+pub module
