@@ -1,0 +1,62 @@
+// The library's only way into the game engine. For proofs, it keeps track of which inputs led to
+// the state that the engine is in.
+
+import ./input_log { Buttons }
+
+// What both players hold down in one frame.
+pub data Inputs { one: Buttons, two: Buttons }
+
+// The game engine. Its state must depend only on the inputs that it has been stepped with.
+pub port Engine {
+  // Returns the whole state of the game.
+  save() -> List<u8>
+
+  // Goes back to a state that `save` returned.
+  restore(snapshot: [u8])
+
+  // Plays one frame. The first is frame 0. `is_replay` is true if the frame was played before.
+  step(frame: Size, inputs: Inputs, is_replay: Bool)
+}
+
+pub type Fight {
+  // The next frame to be played.
+  pub readonly frame: Size = 0,
+  // The inputs that take a new game to the engine's present state.
+  pub readonly history: ProofOnly<List<Inputs>> = proof_only([]),
+}
+  claim @history.size == @frame
+
+// The engine's bytes, and where the fight was when they were saved.
+pub type Snapshot { pub readonly state: List<u8>, pub readonly fight: Fight }
+
+pub fn Fight.new() -> Fight {
+  claim result.frame == 0
+
+  Fight {}
+}
+
+pub fn Fight.save(self) -> Snapshot {
+  claim result.fight.history == @history
+  claim last Engine.save returned state and result.state == state
+
+  Snapshot { state: Engine.save(), fight: self }
+}
+
+pub fn Fight.restore(edit self, snapshot: Snapshot) {
+  claim @history == snapshot.fight.history
+  claim Engine.restore.calls.size == 1
+  claim before Engine.restore(state) { state == snapshot.state }
+
+  Engine.restore(snapshot.state)
+  self = snapshot.fight
+}
+
+pub fn Fight.step(edit self, inputs: Inputs, is_replay: Bool) {
+  claim @history == old @history + [inputs]
+  claim Engine.step.calls.size == 1
+  claim before Engine.step(frame, given, _) { frame == old @frame and given == inputs }
+
+  Engine.step(@frame, inputs, is_replay)
+  @frame += 1
+  @history = proof_only(@history + [inputs])
+}

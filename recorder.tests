@@ -1,0 +1,31 @@
+// An engine for tests. Its state is the list of all the inputs that it has played, so no slip can
+// hide in it.
+
+import bytes
+import ./fight { Engine, Inputs }
+
+pub data Recorder {
+  played: List<(u32, u32)> = [],
+  saves: Int = 0,
+  restores: Int = 0,
+  // The frame of each step that was marked as a replay.
+  replays: List<Int> = [],
+}
+
+pub Recorder is Engine {
+  fn save(edit self) -> List<u8> {
+    @saves += 1
+    bytes.encode(@played)
+  }
+
+  fn restore(edit self, snapshot: [u8]) {
+    @restores += 1
+    @played = bytes.try_decode<List<(u32, u32)>>(snapshot) else panic("not a snapshot")
+  }
+
+  fn step(edit self, frame: Size, inputs: Inputs, is_replay: Bool) {
+    if frame != @played.size { panic("frame {frame} is out of order") }
+    if is_replay { @replays.push(frame) }
+    @played.push((inputs.one, inputs.two))
+  }
+}

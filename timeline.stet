@@ -1,0 +1,151 @@
+// Plays frames on guessed inputs, and rewinds and replays when a guess turns out to be wrong.
+
+import ./fight { Engine, Fight, Inputs, Snapshot }
+import ./input_log { Buttons, InputLog }
+
+pub type Player = one | two
+
+// The furthest that any game may run ahead of the other's inputs: two seconds at 60 frames a
+// second. Twice this many inputs can be in flight, and they have to fit in a log and in a datagram.
+pub const max_lead = 120
+
+// How many frames may be played on guesses. With none, neither side could make the first move.
+pub type MaxRollback = Int where 1 <= it <= max_lead
+
+// The remote input that a frame was played with, and the state before that frame.
+type Guess { buttons: Buttons, snapshot: Snapshot }
+
+pub type Timeline {
+  pub readonly player: Player,
+  pub readonly max_rollback: MaxRollback,
+  pub readonly local: InputLog,
+  pub readonly remote: InputLog,
+  pub readonly fight: Fight,
+  // The frames before this one were played with both players' real inputs.
+  pub readonly confirmed: Size = 0,
+  // One for each frame that was played since then.
+  guesses: List<Guess> = [],
+}
+  claim @confirmed + @guesses.size == @fight.frame
+  // The fight is only behind the local inputs in the middle of a call.
+  claim @fight.frame <= @local.size
+  claim @confirmed <= @remote.size <= @local.size + max_lead
+  // **Never too far ahead.**
+  claim @local.size <= @confirmed + @max_rollback
+  // **One fight.**
+  claim every frame in 0..@confirmed { @was_played_with(frame, @remote.all[frame]) }
+  claim every at, guess in @guesses { @was_played_with(@confirmed + at, guess.buttons) }
+  claim every at, guess in @guesses {
+    guess.snapshot.fight.history == @fight.history[..@confirmed + at]
+  }
+
+// Whether a frame was last played with the local player's real input, and `theirs` for the other.
+pub spec fn Timeline.was_played_with(self, frame: Int, theirs: Buttons) -> Bool {
+  if not (0 <= frame < @fight.history.size and frame < @local.all.size) { return false }
+  played = @fight.history[frame]
+  match @player {
+    :one => played.one == @local.all[frame] and played.two == theirs
+    :two => played.two == @local.all[frame] and played.one == theirs
+  }
+}
+
+// Whether the engine's state agrees with every remote input that has arrived.
+pub spec fn Timeline.guessed_right(self) -> Bool {
+  every frame in 0..min(@fight.frame, @remote.size) { @was_played_with(frame, @remote.all[frame]) }
+}
+
+// Whether every guess that can be checked has been.
+pub spec fn Timeline.is_settled(self) -> Bool { @confirmed == min(@fight.frame, @remote.size) }
+
+pub fn Timeline.new(player: Player, max_rollback: MaxRollback) -> Timeline {
+  Timeline {
+    player,
+    max_rollback,
+    local: InputLog.new(),
+    remote: InputLog.new(),
+    fight: Fight.new(),
+  }
+}
+
+// How many frames the local inputs are ahead of the remote ones. It's negative if they're behind.
+pub fn Timeline.lead(self) -> Int { @local.size - @remote.size }
+
+// Whether one more frame would be a guess too many.
+pub fn Timeline.is_too_far_ahead(self) -> Bool { @local.size - @confirmed >= @max_rollback }
+
+// Records the remote inputs from frame `first` on. Nothing is checked until `settle`, so that a
+// burst of packets costs one rewind.
+pub fn Timeline.learn(edit self, first: Size, inputs: [Buttons]) {
+  require first <= @remote.size, first + inputs.size <= @local.size + max_lead
+
+  @remote.merge(first, inputs)
+}
+
+// Checks the guesses against the inputs that have arrived. If one was wrong, goes back to its frame
+// and replays from there. Returns the number of frames that were replayed.
+pub fn Timeline.settle(edit self) -> Size {
+  proved require @fight.frame == @local.size
+  claim @is_settled() and @fight.frame == @local.size
+  claim @confirmed >= old @confirmed
+
+  // **No needless rewind.**
+  claim if (old self).guessed_right() { Engine.restore never called and Engine.step never called }
+
+  // **Final is final.**
+  claim before Engine.step(frame, _, _) { frame >= old @confirmed }
+
+  checkable = min(@fight.frame, @remote.size) - @confirmed
+  var right = 0
+  while right < checkable and @guesses[right].buttons == @remote.at(@confirmed + right) {
+    right += 1
+  }
+
+  @guesses.remove_range(0, right)
+  @confirmed += right
+  if right == checkable { return 0 }
+
+  replayed = @guesses.size
+  @fight.restore(@guesses[0].snapshot)
+  @guesses.clear()
+  while @fight.frame < @local.size { @play_next(is_replay: true) }
+  replayed
+}
+
+// Plays a new frame with the local player's input.
+pub fn Timeline.play(edit self, buttons: Buttons) {
+  require not @is_too_far_ahead()
+  proved require @is_settled() and @fight.frame == @local.size
+  claim @is_settled() and @fight.frame == @local.size
+  claim @local.all == old @local.all + [buttons]
+
+  @local.push(buttons)
+  @play_next(is_replay: false)
+}
+
+// A frame whose inputs are both known can never be rewound to, so it needs no snapshot.
+fn Timeline.play_next(edit self, is_replay: Bool) {
+  proved require @is_settled() and @fight.frame < @local.size
+  claim @is_settled() and @fight.frame == old @fight.frame + 1
+
+  frame = @fight.frame
+  is_known = frame < @remote.size
+  mine = @local.at(frame)
+  theirs = if is_known { @remote.at(frame) } else { guess_next(@remote) }
+  if is_known {
+    @confirmed += 1
+  } else {
+    @guesses.push(Guess { buttons: theirs, snapshot: @fight.save() })
+  }
+
+  inputs = match @player {
+    :one => Inputs { one: mine, two: theirs }
+    :two => Inputs { one: theirs, two: mine }
+  }
+
+  @fight.step(inputs, is_replay)
+}
+
+// People hold a button for many frames, so the best guess is that nothing has changed.
+fn guess_next(log: InputLog) -> Buttons {
+  if log.size == 0 { 0 } else { log.at(log.size - 1) }
+}

@@ -1,0 +1,56 @@
+import ./recorder { Recorder }
+
+with Engine = Recorder {}
+
+test "a missing input is guessed to be the last one that arrived" {
+  var timeline = Timeline.new(:two, 8)
+  timeline.play(1)
+  timeline.learn(0, [0, 7])
+  _ = timeline.settle()
+  timeline.play(2)
+  timeline.play(3)
+  expect Engine.played == [(0, 1), (7, 2), (7, 3)]
+  expect timeline.confirmed == 2
+}
+
+test "a right guess is confirmed without a rewind" {
+  var timeline = Timeline.new(:one, 8)
+  for buttons in [1, 2, 3] { timeline.play(u32(buttons)) }
+  timeline.learn(0, [0, 0])
+  expect timeline.settle() == 0
+  expect timeline.confirmed == 2 and Engine.restores == 0
+}
+
+test "a wrong guess is replayed from its own frame, with better guesses after it" {
+  var timeline = Timeline.new(:one, 8)
+  for buttons in [1, 2, 3, 4] { timeline.play(u32(buttons)) }
+  timeline.learn(0, [0, 9])
+  expect timeline.settle() == 3
+  expect Engine.played == [(1, 0), (2, 9), (3, 9), (4, 9)]
+  expect Engine.replays == [1, 2, 3] and Engine.restores == 1
+
+  // The snapshots that the replay took are good for another rewind.
+  timeline.learn(2, [9, 5])
+  expect timeline.settle() == 1
+  expect Engine.played == [(1, 0), (2, 9), (3, 9), (4, 5)]
+  expect timeline.confirmed == 4
+}
+
+test "inputs that arrive early need no snapshots" {
+  var timeline = Timeline.new(:one, 1)
+  timeline.learn(0, [5, 6, 7])
+  for buttons in [1, 2, 3] { timeline.play(u32(buttons)) }
+  expect Engine.played == [(1, 5), (2, 6), (3, 7)]
+  expect Engine.saves == 0 and timeline.confirmed == 3
+}
+
+test "a timeline is too far ahead once its guesses are used up" {
+  var timeline = Timeline.new(:one, 2)
+  timeline.play(1)
+  expect not timeline.is_too_far_ahead()
+  timeline.play(1)
+  expect timeline.is_too_far_ahead()
+  timeline.learn(0, [4])
+  _ = timeline.settle()
+  expect not timeline.is_too_far_ahead()
+}
