@@ -1,3 +1,150 @@
-// Rollback for two-player games.
+// Rollback for two-player games. Each side keeps a Session. On every tick it gives `receive` the
+// packets that have arrived, calls `advance` with the local buttons, and sends what `packet`
+// returns.
 
-pub module
+must only panic explicitly
+
+import ./fight { Engine, Fight }
+import ./input_log { Buttons }
+import ./packet { Packet }
+import ./timeline { MaxRollback, Player, Timeline, max_lead }
+
+// Only these two exports reach the engine, and only through Fight, which keeps track of its state.
+claim never uses Engine except [Session.advance, Session.settle]
+claim never uses Engine.step except [Fight.step]
+claim never uses Engine.restore except [Fight.restore]
+
+// No packet is longer than this many bytes, so one always fits in a UDP datagram.
+export const max_packet_size = 1200
+
+pub data Config {
+  // The same on both sides, and new for each match, so that a late packet can't get into a rematch.
+  match_id: u64,
+  // Which player is at this machine.
+  player: Player,
+  // The most frames that may be played on guesses, and so the longest rewind. The sides may differ.
+  max_rollback: MaxRollback,
+}
+
+// What `advance` did.
+pub type Progress =
+  // It played a new frame.
+  | advanced
+  // It's waiting, since it has guessed as many frames as it may.
+  | too_far_ahead
+
+// Why a packet was refused.
+pub type BadPacket =
+  // The bytes aren't a packet.
+  | malformed
+  // It has another match's id.
+  | wrong_match
+  // It's an echo, or both sides think that they're the same player.
+  | wrong_player
+  // Its frame numbers can't have come from this match's other session.
+  | impossible
+
+// One side of a match.
+pub type Session {
+  pub readonly match_id: u64,
+  pub readonly timeline: Timeline,
+  // How many local inputs the other side is known to have.
+  pub readonly delivered: Size = 0,
+}
+  claim @timeline.fight.frame == @timeline.local.size
+  claim @delivered <= @timeline.local.size
+  // This keeps the inputs that are still to be delivered inside the log.
+  claim @timeline.remote.size <= @delivered + max_lead
+
+// Begins a match. The engine must be at frame 0, in the same state on both sides.
+export fn Session.new(config: Config) -> Session {
+  Session { match_id: config.match_id, timeline: Timeline.new(config.player, config.max_rollback) }
+}
+
+// Returns the number of frames that have been played.
+export fn Session.frame(self) -> Size { @timeline.fight.frame }
+
+// Returns the number of frames that are final. Don't announce a winner until the frame of the last
+// blow is among them.
+export fn Session.confirmed_frames(self) -> Size { @timeline.confirmed }
+
+// Returns the number of local inputs that the other side is known to have. After the fight, keep
+// sending packets until this covers its last frame.
+export fn Session.delivered_frames(self) -> Size { @delivered }
+
+// Corrects any wrong guess, and then plays one new frame with `buttons`. If it waits instead, then
+// `buttons` wasn't used.
+export fn Session.advance(edit self, buttons: Buttons) -> Progress {
+  spec start = old @timeline
+  claim @timeline.is_settled()
+  claim @timeline.local.all
+    == if result is :advanced { start.local.all + [buttons] } else { start.local.all }
+
+  // **Never too far ahead.**
+  claim (result is :too_far_ahead) == (start.lead() >= start.max_rollback)
+
+  // **No needless rewind.**
+  claim if start.guessed_right() { Engine.restore never called }
+
+  // **Final is final.**
+  claim before Engine.step(frame, _, _) { frame >= old @confirmed_frames() }
+
+  _ = @timeline.settle()
+  if @timeline.is_too_far_ahead() { return :too_far_ahead }
+
+  @timeline.play(buttons)
+  :advanced
+}
+
+// Corrects any wrong guess without playing a new frame, as when the fight seems to be over. Returns
+// the number of frames that were replayed.
+export fn Session.settle(edit self) -> Size {
+  claim @timeline.is_settled() and @timeline.local.all == old @timeline.local.all
+
+  // **No needless rewind.**
+  claim if (old @timeline).guessed_right() { Engine.restore never called }
+
+  // **Final is final.**
+  claim before Engine.step(frame, _, _) { frame >= old @confirmed_frames() }
+
+  @timeline.settle()
+}
+
+// Returns the packet to send. Send one on every tick, even while waiting.
+export fn Session.packet(self) -> List<u8> {
+  tested claim result.size <= max_packet_size
+
+  @outgoing().encode()
+}
+
+fn Session.outgoing(self) -> Packet {
+  Packet {
+    match_id: @match_id,
+    sender: @timeline.player,
+    received: @timeline.remote.size,
+    first: @delivered,
+    inputs: @timeline.local.since(@delivered),
+  }
+}
+
+// Takes in a packet from the other side, which may be late, repeated or out of order. The engine
+// hears of it at the next `advance` or `settle`.
+export fn Session.receive(edit self, datagram: [u8]) fails BadPacket {
+  // **Strays are harmless.**
+  claim if fails { identical(self, old self) }
+
+  incoming = packet.decode(datagram) else fail :malformed
+  if @refusal(incoming) is some(reason) { fail reason }
+
+  @timeline.learn(incoming.first, incoming.inputs)
+  @delivered = max(@delivered, incoming.received)
+}
+
+fn Session.refusal(self, incoming: Packet) -> BadPacket? {
+  if incoming.match_id != @match_id { return :wrong_match }
+  if incoming.sender == @timeline.player { return :wrong_player }
+
+  acknowledges_unsent = incoming.received > @timeline.local.size
+  leaves_gap = incoming.first > @timeline.remote.size
+  if acknowledges_unsent or leaves_gap or incoming.lead() > max_lead { :impossible } else { none }
+}

@@ -1,0 +1,106 @@
+import ./recorder { Recorder }
+
+// One machine.
+data Side { session: Session, engine: Recorder = Recorder {}, pressed: List<Buttons> = [] }
+
+fn side(player: Player, max_rollback: MaxRollback = 8) -> Side {
+  Side { session: Session.new(Config { match_id: 77, player, max_rollback }) }
+}
+
+fn Side.advance(edit self, buttons: Buttons) -> Progress {
+  progress = with Engine = edit @engine { @session.advance(buttons) }
+  if progress is :advanced { @pressed.push(buttons) }
+  progress
+}
+
+fn Side.settle(edit self) -> Size {
+  with Engine = edit @engine { @session.settle() }
+}
+
+fn Side.hear(edit self, other: Side) { @session.receive(other.session.packet()) }
+
+test "one packet makes up for all that were lost" {
+  var ann = side(:one), bo = side(:two)
+  for buttons in [1, 2, 3] {
+    expect ann.advance(u32(buttons)) == :advanced
+    expect bo.advance(u32(buttons * 10)) == :advanced
+  }
+
+  ann.hear(bo)
+  bo.hear(ann)
+  expect ann.settle() == 3 and bo.settle() == 3
+  expect ann.engine.played == [(1, 10), (2, 20), (3, 30)]
+  expect bo.engine.played == ann.engine.played
+  expect ann.session.confirmed_frames() == 3
+}
+
+test "an input is sent until it's acknowledged, and no longer" {
+  var ann = side(:one), bo = side(:two)
+  _ = ann.advance(1)
+  bo.hear(ann)
+  _ = ann.advance(2)
+  expect ann.session.outgoing().inputs == [1, 2]
+  ann.hear(bo)
+  expect ann.session.outgoing().inputs == [2]
+  expect ann.session.delivered_frames() == 1
+}
+
+test "a side that hears nothing waits, and goes on when it hears again" {
+  var ann = side(:one, max_rollback: 2), bo = side(:two)
+  expect ann.advance(1) == :advanced and ann.advance(2) == :advanced
+  expect ann.advance(3) == :too_far_ahead
+  expect ann.session.frame() == 2
+
+  _ = bo.advance(0)
+  ann.hear(bo)
+  expect ann.advance(4) == :advanced
+  expect ann.engine.played == [(1, 0), (2, 0), (4, 0)]
+  expect ann.engine.restores == 0
+}
+
+test "advance corrects a wrong guess before it plays the new frame" {
+  var ann = side(:one, max_rollback: 1), bo = side(:two)
+  _ = ann.advance(1)
+  _ = bo.advance(5)
+  ann.hear(bo)
+  expect ann.advance(2) == :advanced
+  expect ann.engine.played == [(1, 5), (2, 5)]
+}
+
+test "strays are refused, each for its reason" {
+  var ann = side(:one), bo = side(:two)
+  _ = ann.advance(1)
+  _ = bo.advance(2)
+  good = bo.session.outgoing()
+  whole = good.encode()
+
+  expect ann.session.receive(whole[..each(0..whole.size)]) fails :malformed
+  expect ann.session.receive(Packet { ..good, match_id: 78 }.encode()) fails :wrong_match
+  expect ann.session.receive(ann.session.packet()) fails :wrong_player
+  expect ann.session.receive(Packet { ..good, received: 2 }.encode()) fails :impossible
+  expect ann.session.receive(Packet { ..good, first: 1 }.encode()) fails :impossible
+  flood = Packet { ..good, inputs: List.filled(max_lead + 1, u32(0)) }
+  expect ann.session.receive(flood.encode()) fails :impossible
+
+  ann.session.receive(whole)
+  expect ann.settle() == 1
+  expect ann.engine.played == [(1, 2)]
+}
+
+test "the longest backlog fits in a packet, and is played in full" {
+  var ann = side(:one, max_lead), bo = side(:two, max_lead)
+  while bo.session.frame() < max_lead { _ = bo.advance(0xffff_fff0) }
+  ann.hear(bo)
+  while ann.advance(0xffff_0000 + u32(ann.session.frame())) is not :too_far_ahead {}
+  expect ann.session.outgoing().inputs.size == 2 * max_lead
+  expect ann.session.packet().size <= max_packet_size
+
+  bo.hear(ann)
+  while bo.session.frame() < 2 * max_lead { _ = bo.advance(0xffff_fff0) }
+  expect bo.engine.played == ann.engine.played
+
+  far = 1 << 55
+  inputs = ann.session.outgoing().inputs
+  largest = Packet { match_id: u64.max_value(), sender: :two, received: far, first: far, inputs }
+  expect largest.encode().size <= max_packet_size
+}
