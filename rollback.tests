@@ -1,3 +1,5 @@
+import random
+import ./input_log
 import ./recorder { Recorder }
 
 // One machine.
@@ -103,4 +105,102 @@ test "the longest backlog fits in a packet, and is played in full" {
   inputs = ann.session.outgoing().inputs
   largest = Packet { match_id: u64.max_value(), sender: :two, received: far, first: far, inputs }
   expect largest.encode().size <= max_packet_size
+}
+
+// ## Any order of events
+
+// A packet that's never delivered was dropped, and one that's delivered twice was repeated.
+type Event = advance(Player, Press) | settle(Player) | send(Player) | deliver(Player, u8)
+type Press = u32 where it <= 2  // With so few, guesses are often right.
+type SmallRollback = Int where 1 <= it <= 6
+
+// Two sides, and every packet that has been sent to each.
+data Link { sides: [Side; 2], inboxes: [List<List<u8>>; 2] = [[], []] }
+
+fn Link.run(edit self, event: Event) {
+  match event {
+    :advance(player, buttons) => _ = @sides[Int(player)].advance(buttons)
+    :settle(player) => _ = @sides[Int(player)].settle()
+    :send(player) => @inboxes[1 - Int(player)].push(@sides[Int(player)].session.packet())
+    :deliver(player, age) => {
+      inbox = @inboxes[Int(player)]
+      if inbox.get(inbox.size - 1 - age % 8) is some(datagram) {
+        @sides[Int(player)].session.receive(datagram)
+      }
+    }
+  }
+}
+
+// The fight as it goes on one couch, for as long as both players have pressed something.
+fn Link.fight_with_no_lag(self) -> List<(u32, u32)> {
+  [one, two] = @sides
+  frames = min(one.pressed.size, two.pressed.size)
+  List.filled_by(frames, frame => (one.pressed[frame], two.pressed[frame]))
+}
+
+fn run_and_check(edit link: Link, event: Event, limits: [Int; 2]) {
+  earlier = link.sides.map(one => (one.engine, one.session.confirmed_frames()))
+  link.run(event)
+  truth = link.fight_with_no_lag()
+  for at, now in link.sides {
+    (engine, was_confirmed) = earlier[at]
+    confirmed = now.session.confirmed_frames()
+    expect confirmed >= was_confirmed
+    expect now.engine.played[..confirmed] == truth[..confirmed]
+    expect now.engine.played.size == now.pressed.size
+    expect now.pressed.size - confirmed <= limits[at]
+
+    // A rewind goes back to a frame that was really wrong, and no further.
+    if now.engine.replays.get(engine.replays.size) is some(frame) {
+      expect frame >= was_confirmed and engine.played[frame] != truth[frame]
+      expect now.engine.restores == engine.restores + 1
+    } else {
+      expect now.engine.restores == engine.restores
+    }
+  }
+}
+
+// Returns the fight's length in frames.
+fn expect_one_fight(events: [Event], limits: [Int; 2]) -> Int {
+  var link = Link { sides: [side(:one, limits[0]), side(:two, limits[1])] }
+  for event in events { run_and_check(edit link, event, limits) }
+
+  // The link comes good, and the side that's behind catches up.
+  frames = max(link.sides[0].pressed.size, link.sides[1].pressed.size)
+  for _ in 0..40 {
+    for player in Player.all {
+      is_behind = link.sides[Int(player)].pressed.size < frames
+      move: Event = if is_behind { :advance(player, 1) } else { :settle(player) }
+      for event in [:deliver(player, 0), move, :send(player)] {
+        run_and_check(edit link, event, limits)
+      }
+    }
+  }
+
+  for one in link.sides {
+    expect one.session.confirmed_frames() == frames and one.session.delivered_frames() == frames
+    expect one.engine.played == link.fight_with_no_lag()
+  }
+
+  frames
+}
+
+test "any order of events ends in the fight with no lag" (
+  events: List<Event>,
+  limits: [SmallRollback; 2],
+) {
+  _ = expect_one_fight(events, [limits[0], limits[1]])
+}
+
+test "so does a fight that's long enough to wrap the logs" {
+  var rng = random.new(each(1, 2)), events = List<Event>()
+  for _ in 0..input_log.capacity * 3 {
+    for player in Player.all {
+      if rng.below(10) < 8 { events.push(:advance(player, u32(rng.below(3)))) }
+      events.push(:send(player))
+      if rng.below(10) < 7 { events.push(:deliver(player, u8(rng.below(5)))) }
+    }
+  }
+
+  expect expect_one_fight(events, [6, 4]) > input_log.capacity * 2
 }
