@@ -117,7 +117,7 @@ export fn Session.packet(self) -> List<u8> {
   @outgoing().encode()
 }
 
-fn Session.outgoing(self) -> Packet {
+pub fn Session.outgoing(self) -> Packet {
   Packet {
     match_id: @match_id,
     sender: @timeline.player,

@@ -1,0 +1,116 @@
+// The rules that take two sessions to state. A Match calls the real exports in any order, over a
+// link that may deliver any packet that was ever sent, at any time, as often as it likes or never.
+// None of this is in the built library.
+
+import bytes
+import ./input_log { Buttons }
+import ./packet { Packet }
+import ./rollback { Config, Progress, Session }
+import ./timeline { MaxRollback, max_lead }
+
+type Sent { datagram: List<u8>, packet: Packet }
+
+type Side { session: Session, sent: List<Sent> = [] }
+
+// `here` is the side that acts next, and `turn` gives the other one a go.
+pub type Match { here: Side, there: Side }
+  claim @here.session.match_id == @there.session.match_id
+  claim @here.session.timeline.player != @there.session.timeline.player
+  claim is_heard_truly(@here, @there.session)
+  claim is_heard_truly(@there, @here.session)
+
+spec fn pressed(session: Session) -> [Buttons] { session.timeline.local.all }
+
+spec fn heard(session: Session) -> [Buttons] { session.timeline.remote.all }
+
+// Whether all that the listener has, and all that's on its way, is what the speaker really pressed.
+spec fn is_heard_truly(speaker: Side, listener: Session) -> Bool {
+  speaker.session.delivered <= heard(listener).size <= pressed(speaker.session).size
+    and heard(listener) == pressed(speaker.session)[..heard(listener).size]
+    and every sent in speaker.sent {
+      bytes.spells(sent.datagram, sent.packet) and is_from(sent.packet, speaker.session)
+    }
+}
+
+// Whether a packet is true of a session. If so, it stays true however late it arrives.
+spec fn is_from(sent: Packet, session: Session) -> Bool {
+  end = sent.first + sent.inputs.size
+  sent.match_id == session.match_id
+    and sent.sender == session.timeline.player
+    and sent.first <= session.delivered
+    and sent.received <= heard(session).size
+    and end <= sent.received + max_lead
+    and end <= pressed(session).size
+    and sent.inputs == pressed(session)[sent.first..end]
+}
+
+pub fn Match.new(match_id: u64, for_one: MaxRollback, for_two: MaxRollback) -> Match {
+  one = Session.new(Config { match_id, player: :one, max_rollback: for_one })
+  two = Session.new(Config { match_id, player: :two, max_rollback: for_two })
+  Match { here: Side { session: one }, there: Side { session: two } }
+}
+
+pub fn Match.turn(edit self) { swap(edit @here, edit @there) }
+
+pub fn Match.advance(edit self, buttons: Buttons) { _ = @here.session.advance(buttons) }
+
+pub fn Match.settle(edit self) { _ = @here.session.settle() }
+
+pub fn Match.send(edit self) {
+  @here.sent.push(Sent { datagram: @here.session.packet(), packet: @here.session.outgoing() })
+}
+
+// Delivers any one of the packets that the other side has sent.
+pub fn Match.deliver(edit self, which: Size) {
+  require which < @there.sent.size
+
+  // A real packet is never refused, however late it is.
+  claim succeeds
+
+  @here.session.receive(@there.sent[which].datagram)
+}
+
+// **One fight.** Each confirmed frame was played with what the two players really pressed on it.
+pub proof fn confirmed_frames_are_as_with_no_lag(duel: Match) {
+  mine = duel.here.session
+  theirs = duel.there.session
+  one = if mine.timeline.player is :one { mine } else { theirs }
+  two = if mine.timeline.player is :two { mine } else { theirs }
+  claim every frame in 0..mine.confirmed_frames() {
+    played = mine.timeline.fight.history[frame]
+    played.one == pressed(one)[frame] and played.two == pressed(two)[frame]
+  }
+}
+
+// **No lost presses.** One packet is enough to confirm every frame that both sides have played.
+pub fn Match.catch_up(edit self) {
+  claim succeeds
+  claim heard(@here.session) == pressed(@there.session)
+  claim @here.session.confirmed_frames() == min(@here.session.frame(), @there.session.frame())
+
+  @turn()
+  @send()
+  @turn()
+  @deliver(@there.sent.size - 1)
+  @settle()
+}
+
+// **One fight.** Once all inputs are in, the two engines have been through the same frames.
+pub fn Match.finish(edit self) {
+  require @here.session.frame() == @there.session.frame()
+  claim succeeds
+  claim @here.session.timeline.fight.history == @there.session.timeline.fight.history
+
+  @catch_up()
+  @turn()
+  @catch_up()
+}
+
+// **No freeze.** When a packet gets through, a side that isn't in front is never too far ahead.
+pub fn Match.resume(edit self, buttons: Buttons) -> Progress {
+  require @here.session.frame() <= @there.session.frame()
+  claim succeeds and result is not :too_far_ahead
+
+  @catch_up()
+  @here.session.advance(buttons)
+}
