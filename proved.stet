@@ -5,7 +5,7 @@
 import bytes
 import ./input_log { Buttons }
 import ./packet { Packet }
-import ./rollback { Config, Progress, Session }
+import ./rollback { Config, Session }
 import ./timeline { MaxRollback, max_lead }
 
 type Sent { datagram: List<u8>, packet: Packet }
@@ -106,11 +106,12 @@ pub fn Match.finish(edit self) {
   @catch_up()
 }
 
-// **No freeze.** When a packet gets through, a side that isn't in front is never too far ahead.
-pub fn Match.resume(edit self, buttons: Buttons) -> Progress {
+// **No freeze.** When a packet gets through, a side that isn't in front plays within two ticks.
+pub fn Match.resume(edit self, buttons: Buttons) {
   require @here.session.frame() <= @there.session.frame()
-  claim succeeds and result is not :too_far_ahead
+  claim succeeds and @here.session.frame() > old @here.session.frame()
 
   @catch_up()
-  @here.session.advance(buttons)
+  @advance(buttons)
+  @advance(buttons)
 }

@@ -6,6 +6,7 @@ must only panic explicitly
 
 import ./fight { Engine, Fight }
 import ./input_log { Buttons }
+import ./pacer { Pacer, pause_spacing }
 import ./packet { Packet }
 import ./timeline { MaxRollback, Player, Timeline, max_lead }
 
@@ -32,6 +33,8 @@ pub type Progress =
   | advanced
   // It's waiting, since it has guessed as many frames as it may.
   | too_far_ahead
+  // It's waiting for one tick, to let the other side catch up.
+  | easing
 
 // Why a packet was refused.
 pub type BadPacket =
@@ -50,6 +53,7 @@ pub type Session {
   pub readonly timeline: Timeline,
   // How many local inputs the other side is known to have.
   pub readonly delivered: Size = 0,
+  pacer: Pacer = Pacer.new(),
 }
   claim @timeline.fight.frame == @timeline.local.size
   claim @delivered <= @timeline.local.size
@@ -83,6 +87,14 @@ export fn Session.advance(edit self, buttons: Buttons) -> Progress {
   // **Never too far ahead.**
   claim (result is :too_far_ahead) == (start.lead() >= start.max_rollback)
 
+  // Two pauses for easing always have `pause_spacing` frames between them.
+  spec countdown = old @pacer.countdown
+  claim match result {
+    :easing => countdown == 0 and @pacer.countdown == pause_spacing
+    :advanced => @pacer.countdown == max(countdown - 1, 0)
+    :too_far_ahead => @pacer.countdown == countdown
+  }
+
   // **No needless rewind.**
   claim if start.guessed_right() { Engine.restore never called }
 
@@ -91,8 +103,10 @@ export fn Session.advance(edit self, buttons: Buttons) -> Progress {
 
   _ = @timeline.settle()
   if @timeline.is_too_far_ahead() { return :too_far_ahead }
+  if @pacer.take_pause() { return :easing }
 
   @timeline.play(buttons)
+  @pacer.count_frame(@timeline.lead())
   :advanced
 }
 
@@ -135,6 +149,10 @@ export fn Session.receive(edit self, datagram: [u8]) fails BadPacket {
 
   incoming = packet.decode(datagram) else fail :malformed
   if @refusal(incoming) is some(reason) { fail reason }
+
+  // Until the other side has heard from this one, its lead doesn't include the whole lag.
+  is_newest = incoming.frame() > @timeline.remote.size
+  if is_newest and incoming.received > 0 { @pacer.hear(incoming.lead()) }
 
   @timeline.learn(incoming.first, incoming.inputs)
   @delivered = max(@delivered, incoming.received)

@@ -204,3 +204,64 @@ test "so does a fight that's long enough to wrap the logs" {
 
   expect expect_one_fight(events, [6, 4]) > input_log.capacity * 2
 }
+
+// ## Keeping in step
+
+data Conditions {
+  // A packet takes `delay` ticks, and up to `jitter` more.
+  delay: Int,
+  jitter: Int = 0,
+  percent_lost: Int = 0,
+  // Player two starts this many ticks late, and then misses one tick in every `slow_every`.
+  late_start: Int = 0,
+  slow_every: Int? = none,
+}
+
+// `gap` is how many frames player one ended in front, and the rest count each player's waits.
+data Pace { gap: Int, easings: [Int; 2], stalls: [Int; 2] }
+
+fn pace_under(conditions: Conditions, ticks: Int, seed: Int = 1) -> Pace {
+  var rng = random.new(seed), sides = [side(:one, 30), side(:two, 30)]
+  var in_flight = List<(Int, Int, List<u8>)>(), easings = [0, 0], stalls = [0, 0]
+  for tick in 0..ticks {
+    for at in 0..2 {
+      is_slow_tick = conditions.slow_every is some(period) and tick % period == 0
+      if at == 1 and (tick < conditions.late_start or is_slow_tick) { continue }
+
+      for (due, to, datagram) in in_flight {
+        if to == at and due <= tick { sides[at].session.receive(datagram) }
+      }
+
+      in_flight.retain(((due, to, _)) => to != at or due > tick)
+      match sides[at].advance(0) {
+        :advanced => {}
+        :easing => easings[at] += 1
+        :too_far_ahead => stalls[at] += 1
+      }
+
+      if rng.below(100) < conditions.percent_lost { continue }
+      arrival = tick + conditions.delay + rng.below(conditions.jitter + 1)
+      in_flight.push((arrival, 1 - at, sides[at].session.packet()))
+    }
+  }
+
+  Pace { gap: sides[0].session.frame() - sides[1].session.frame(), easings, stalls }
+}
+
+test "sides that are in step never wait, even on a bad link" {
+  conditions = Conditions { delay: each(1, 5, 15), jitter: each(0, 6), percent_lost: each(0, 25) }
+  expect pace_under(conditions, 400) == Pace { gap: 0, easings: [0, 0], stalls: [0, 0] }
+}
+
+test "a side that starts early eases back to within a frame, and the other never waits" {
+  pace = pace_under(Conditions { delay: each(1, 5, 10), late_start: each(3, 12, 60) }, 500)
+  expect pace.gap.abs() <= 1
+  expect pace.easings[1] == 0 and pace.stalls[1] == 0
+}
+
+test "a faster clock is eased before it has to stall" {
+  conditions = Conditions { delay: 4, jitter: 3, percent_lost: 10, slow_every: each(20, 100) }
+  pace = pace_under(conditions, 800)
+  expect 0 <= pace.gap <= 3
+  expect pace.easings[1] == 0 and pace.stalls == [0, 0]
+}

@@ -1,0 +1,51 @@
+// Eases the side that's in front back into step, so that it doesn't suffer all of the rewinds.
+//
+// Lag makes each side seem to lead the other by the same amount. So half of the difference between
+// the two leads is how far one is really in front, and no clock is needed.
+
+import ./timeline { max_lead }
+
+// The fewest frames that are played between two pauses, so that the slowing is hard to notice.
+pub const pause_spacing = 10
+
+// The estimate is kept in 256ths of a frame.
+const frame_parts = 256
+
+// Each measurement moves the estimate by a 16th of the difference, which smooths over jitter.
+const smoothing = 16
+
+// A side that's one frame in front is left alone, or jitter would have the two pausing in turn.
+const tolerance = frame_parts * 3 / 2
+
+pub type Lead = Int where -max_lead <= it <= max_lead
+type Estimate = Int where -max_lead * frame_parts <= it <= max_lead * frame_parts
+type Countdown = Int where 0 <= it <= pause_spacing
+
+pub type Pacer {
+  in_front_by: Estimate = 0,
+  // What the other side has reported since the last frame. Old news would skew the estimate.
+  remote_lead: Lead? = none,
+  // How many frames have to be played before the next pause.
+  pub readonly countdown: Countdown = pause_spacing,
+}
+
+pub fn Pacer.new() -> Pacer { Pacer {} }
+
+// Notes the lead that the other side had when it sent its newest packet.
+pub fn Pacer.hear(edit self, remote_lead: Lead) { @remote_lead = remote_lead }
+
+// Notes that a frame was played, which left this side with `local_lead`.
+pub fn Pacer.count_frame(edit self, local_lead: Lead) {
+  if @countdown > 0 { @countdown -= 1 }
+  remote_lead = @remote_lead.take() else return
+  measured = (local_lead - remote_lead) * frame_parts / 2
+  @in_front_by += (measured - @in_front_by) / smoothing
+}
+
+// Returns true if this side should sit out one tick now.
+pub fn Pacer.take_pause(edit self) -> Bool {
+  if @countdown > 0 or @in_front_by < tolerance { return false }
+  @countdown = pause_spacing
+  @in_front_by -= frame_parts
+  true
+}
