@@ -7,7 +7,7 @@ pub type Player = one | two
 
 // The furthest that any game may run ahead of the other's inputs: two seconds at 60 frames a
 // second. Twice this many inputs can be in flight, and they have to fit in a log and in a datagram.
-pub const max_lead = 120
+export const max_lead = 120
 
 // How many frames may be played on guesses. With none, neither side could make the first move.
 pub type MaxRollback = Int where 1 <= it <= max_lead

@@ -1,0 +1,153 @@
+// Tests what only the C++ side can show: how bytes, callbacks and errors cross the boundary.
+#include <sys/wait.h>
+#include <unistd.h>
+
+#include <csignal>
+#include <functional>
+#include <stdexcept>
+#include <thread>
+
+#include "check.hpp"
+#include "rollback.hpp"
+
+using namespace rollback;
+using Bytes = std::vector<std::uint8_t>;
+
+namespace {
+
+// A game whose state is every input that it has played. So its first snapshot is empty.
+struct Tape : Game {
+  Bytes played;
+  int restores = 0;
+  std::function<void()> on_step = [] {};
+
+  void save(Bytes &snapshot) noexcept override {
+    CHECK(snapshot.empty());
+    snapshot = played;
+  }
+
+  void restore(std::span<const std::uint8_t> snapshot) noexcept override {
+    played.assign(snapshot.begin(), snapshot.end());
+    restores++;
+  }
+
+  void step(std::int64_t frame, Inputs inputs, bool) noexcept override {
+    CHECK(frame * 2 == std::ssize(played));
+    played.push_back(inputs.one);
+    played.push_back(inputs.two);
+    on_step();
+  }
+};
+
+struct Pair {
+  Tape ann_game, bo_game;
+  Session ann{{.match_id = 7, .player = Player::one}, ann_game};
+  Session bo{{.match_id = 7, .player = Player::two}, bo_game};
+
+  void play(Buttons one, Buttons two) {
+    CHECK(ann.advance(one) == Progress::advanced && bo.advance(two) == Progress::advanced);
+  }
+
+  void trade() { CHECK(!ann.receive(bo.packet()) && !bo.receive(ann.packet())); }
+};
+
+void each_snapshot_comes_back_as_it_was_saved() {
+  Pair pair;
+  for (Buttons two : {0, 0, 5, 6}) pair.play(1, two);
+  pair.trade();
+  CHECK(pair.ann.settle() == 2 && pair.bo.settle() == 4);
+  CHECK(pair.ann_game.played == (Bytes{1, 0, 1, 0, 1, 5, 1, 6}));
+  CHECK(pair.bo_game.played == pair.ann_game.played);
+  CHECK(pair.ann.frame() == 4 && pair.ann.confirmed_frames() == 4);
+  CHECK(pair.ann.delivered_frames() == 0 && pair.bo.delivered_frames() == 4);
+}
+
+void a_silent_peer_means_waiting() {
+  Pair pair;
+  for (int frame = 0; frame < 8; frame++) pair.play(1, 2);
+  CHECK(pair.ann.advance(1) == Progress::too_far_ahead && pair.ann.frame() == 8);
+}
+
+void strays_are_refused() {
+  Pair pair, restarted;
+  Session rematch({.match_id = 8, .player = Player::two}, pair.bo_game);
+  pair.play(1, 2);
+  pair.trade();
+  CHECK(pair.ann.receive({}) == BadPacket::malformed);
+  CHECK(pair.ann.receive(Bytes{1, 2, 3}) == BadPacket::malformed);
+  CHECK(pair.ann.receive(rematch.packet()) == BadPacket::wrong_match);
+  CHECK(pair.ann.receive(pair.ann.packet()) == BadPacket::wrong_player);
+  CHECK(restarted.ann.receive(pair.bo.packet()) == BadPacket::impossible);
+}
+
+bool is_accepted(int max_rollback) {
+  Tape game;
+  try {
+    Session session({.match_id = 1, .player = Player::one, .max_rollback = max_rollback}, game);
+    return true;
+  } catch (const std::invalid_argument &) {
+    return false;
+  }
+}
+
+void a_bad_config_throws() {
+  CHECK(!is_accepted(0) && is_accepted(1) && is_accepted(120) && !is_accepted(121));
+}
+
+void a_game_may_drive_another_session() {
+  Pair outer, inner;
+  for (int frame = 0; frame < 3; frame++) outer.play(1, 2);
+  outer.trade();
+  outer.ann_game.on_step = [&] { inner.play(8, 9); };
+  CHECK(outer.ann.settle() == 3);
+  CHECK(outer.ann_game.played == (Bytes{1, 2, 1, 2, 1, 2}));
+  CHECK(inner.ann_game.played == (Bytes{8, 0, 8, 0, 8, 0}));
+}
+
+void a_game_that_calls_its_own_session_aborts() {
+  const pid_t child = fork();
+  if (child == 0) {
+    close(STDERR_FILENO);
+    Pair pair;
+    pair.ann_game.on_step = [&] { (void)pair.ann.frame(); };
+    pair.play(1, 2);
+    _exit(0);
+  }
+
+  int status = 0;
+  CHECK(waitpid(child, &status, 0) == child);
+  CHECK(WIFSIGNALED(status) && WTERMSIG(status) == SIGABRT);
+}
+
+void matches_on_different_threads_keep_apart() {
+  std::vector<std::jthread> threads;
+  for (std::uint8_t id = 1; id <= 4; id++) {
+    threads.emplace_back([id] {
+      Pair pair;
+      Bytes expected;
+      for (int frame = 0; frame < 3000; frame++) {
+        const std::uint8_t two = frame % 3;
+        pair.play(id, two);
+        pair.trade();
+        expected.insert(expected.end(), {id, two});
+      }
+
+      pair.ann.settle();
+      pair.bo.settle();
+      CHECK(pair.ann_game.played == expected && pair.bo_game.played == expected);
+    });
+  }
+}
+
+}  // namespace
+
+int main() {
+  each_snapshot_comes_back_as_it_was_saved();
+  a_silent_peer_means_waiting();
+  strays_are_refused();
+  a_bad_config_throws();
+  a_game_may_drive_another_session();
+  a_game_that_calls_its_own_session_aborts();
+  matches_on_different_threads_keep_apart();
+  std::puts("session_test: passed");
+}
