@@ -5,3 +5,4 @@ set -e
 stet build --lib c rollback.stet -o dist/c
 make --silent --jobs 4
 dist/session_test
+dist/duel_test

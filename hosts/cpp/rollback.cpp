@@ -2,66 +2,78 @@
 
 #include <cstdio>
 #include <cstdlib>
-#include <memory>
 #include <stdexcept>
 #include <utility>
 
+#include "rollback.h"
+
 namespace {
 
-// The library calls back through plain functions, which find their game here.
+// Where one session's callbacks go.
 struct Callee {
-  rollback::Game *game;
-  std::vector<std::uint8_t> *snapshot;
+  rollback::Game &game;
+  std::vector<std::uint8_t> snapshot = {};  // Reused for each save. The library keeps a copy.
+  bool is_in_call = false;
 };
 
-thread_local Callee callee;
+// The library calls back through plain functions, which find their game here.
+thread_local Callee *current;
+
+// Sends the library's callbacks to one game, for as long as it lives.
+class Call {
+ public:
+  explicit Call(Callee &callee) : outer_(std::exchange(current, &callee)) {
+    callee.is_in_call = true;
+  }
+
+  ~Call() { std::exchange(current, outer_)->is_in_call = false; }
+
+ private:
+  Callee *outer_;
+};
 
 }  // namespace
 
 rollback_U8List rollback_Engine_save() {
-  std::vector<std::uint8_t> &snapshot = *callee.snapshot;
+  std::vector<std::uint8_t> &snapshot = current->snapshot;
   snapshot.clear();
-  callee.game->save(snapshot);
+  current->game.save(snapshot);
   return {snapshot.data(), snapshot.size(), 0};  // With a capacity of 0, the library copies it.
 }
 
 void rollback_Engine_restore(rollback_Bytes snapshot) {
-  callee.game->restore({snapshot.data, snapshot.size});
+  current->game.restore({snapshot.data, snapshot.size});
 }
 
 void rollback_Engine_step(std::int64_t frame, const rollback_Inputs *inputs, bool is_replay) {
-  callee.game->step(frame, *inputs, is_replay);
+  current->game.step(frame, {inputs->one, inputs->two}, is_replay);
 }
 
 namespace rollback {
 
-// Sends the library's callbacks to one session's game, for as long as it lives.
-class Session::Call {
- public:
-  explicit Call(Session &session) : session_(session) {
-    session.refuse_reentry();
-    session.is_in_call_ = true;
-    outer_ = std::exchange(callee, {&session.game_, &session.snapshot_});
-  }
+static_assert(max_packet_size == rollback_max_packet_size && rollback_max_lead == 120);
+static_assert(int(Player::one) == rollback_Player_one && int(Player::two) == rollback_Player_two);
+static_assert(int(Progress::advanced) == rollback_Progress_advanced &&
+              int(Progress::too_far_ahead) == rollback_Progress_too_far_ahead &&
+              int(Progress::easing) == rollback_Progress_easing);
+static_assert(int(BadPacket::malformed) == rollback_BadPacket_malformed &&
+              int(BadPacket::wrong_match) == rollback_BadPacket_wrong_match &&
+              int(BadPacket::wrong_player) == rollback_BadPacket_wrong_player &&
+              int(BadPacket::impossible) == rollback_BadPacket_impossible);
 
-  ~Call() {
-    callee = outer_;
-    session_.is_in_call_ = false;
-  }
-
- private:
-  Session &session_;
-  Callee outer_;
+struct [[gnu::visibility("hidden")]] Session::Inner {
+  Callee callee;
+  rollback_Session handle = {};
 };
 
 // In the middle of a call the handle is half edited, so using it could corrupt the fight.
-void Session::refuse_reentry() const {
-  if (!is_in_call_) return;
+Session::Inner &Session::inner() const {
+  if (!inner_->callee.is_in_call) return *inner_;
   std::fputs("rollback: a Game called the Session that was calling it\n", stderr);
   std::abort();
 }
 
-Session::Session(Config config, Game &game) : game_(game) {
+Session::Session(Config config, Game &game) : inner_(new Inner{{game}}) {
   if (config.max_rollback < 1 || config.max_rollback > rollback_max_lead) {
     throw std::invalid_argument("rollback: max_rollback has to be from 1 to 120");
   }
@@ -69,52 +81,46 @@ Session::Session(Config config, Game &game) : game_(game) {
   const rollback_Config plain = {.match_id = config.match_id,
                                  .player = static_cast<rollback_Player>(config.player),
                                  .max_rollback = config.max_rollback};
-  rollback_Session_new(&plain, &handle_);
+  rollback_Session_new(&plain, &inner().handle);
 }
 
-Session::~Session() {
-  refuse_reentry();
-  rollback_drop_Session(&handle_);
-}
+Session::~Session() { rollback_drop_Session(&inner().handle); }
 
 std::optional<BadPacket> Session::receive(std::span<const std::uint8_t> packet) {
-  refuse_reentry();
-  const auto result = rollback_Session_receive(&handle_, {packet.data(), packet.size()});
+  const auto result = rollback_Session_receive(&inner().handle, {packet.data(), packet.size()});
   if (result.kind == rollback_NothingOrBadPacket_ok) return std::nullopt;
   return static_cast<BadPacket>(result.failed);
 }
 
 Progress Session::advance(Buttons buttons) {
-  const Call call(*this);
-  return static_cast<Progress>(rollback_Session_advance(&handle_, buttons));
+  auto &[callee, handle] = inner();
+  const Call call(callee);
+  return static_cast<Progress>(rollback_Session_advance(&handle, buttons));
 }
 
 std::int64_t Session::settle() {
-  const Call call(*this);
-  return rollback_Session_settle(&handle_);
+  auto &[callee, handle] = inner();
+  const Call call(callee);
+  return rollback_Session_settle(&handle);
 }
 
 std::vector<std::uint8_t> Session::packet() const {
-  refuse_reentry();
-  rollback_U8List bytes = rollback_Session_packet(&handle_);
-  const std::unique_ptr<rollback_U8List, void (*)(rollback_U8List *)> owner(&bytes,
-                                                                            rollback_drop_U8List);
-  return {bytes.data, bytes.data + bytes.size};
+  std::vector<std::uint8_t> packet;
+  packet.reserve(max_packet_size);  // So that nothing throws while the library's list is held.
+  rollback_U8List bytes = rollback_Session_packet(&inner().handle);
+  packet.assign(bytes.data, bytes.data + bytes.size);
+  rollback_drop_U8List(&bytes);
+  return packet;
 }
 
-std::int64_t Session::frame() const {
-  refuse_reentry();
-  return rollback_Session_frame(&handle_);
-}
+std::int64_t Session::frame() const { return rollback_Session_frame(&inner().handle); }
 
 std::int64_t Session::confirmed_frames() const {
-  refuse_reentry();
-  return rollback_Session_confirmed_frames(&handle_);
+  return rollback_Session_confirmed_frames(&inner().handle);
 }
 
 std::int64_t Session::delivered_frames() const {
-  refuse_reentry();
-  return rollback_Session_delivered_frames(&handle_);
+  return rollback_Session_delivered_frames(&inner().handle);
 }
 
 }  // namespace rollback

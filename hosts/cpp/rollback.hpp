@@ -2,36 +2,36 @@
 #pragma once
 
 #include <cstdint>
+#include <memory>
 #include <optional>
 #include <span>
 #include <vector>
-
-#include "rollback.h"
 
 namespace rollback {
 
 // What a player holds down in one frame. The game decides what each bit means.
 using Buttons = std::uint32_t;
 
-// Both players' buttons, as the members `one` and `two`.
-using Inputs = rollback_Inputs;
-
-enum class Player : std::uint8_t { one = rollback_Player_one, two = rollback_Player_two };
-
-enum class Progress : std::uint8_t {
-  advanced = rollback_Progress_advanced,            // It played a new frame.
-  too_far_ahead = rollback_Progress_too_far_ahead,  // Wait: it has guessed as much as it may.
-  easing = rollback_Progress_easing,                // Wait one tick, for the other side to catch up.
+struct Inputs {
+  Buttons one, two;
 };
 
-enum class BadPacket : std::uint8_t {
-  malformed = rollback_BadPacket_malformed,        // The bytes aren't a packet.
-  wrong_match = rollback_BadPacket_wrong_match,    // It has another match's id.
-  wrong_player = rollback_BadPacket_wrong_player,  // An echo, or both sides are the same player.
-  impossible = rollback_BadPacket_impossible,      // The other session can't have sent it.
+enum class Player { one, two };
+
+enum class Progress {
+  advanced,       // It played a new frame.
+  too_far_ahead,  // Wait: it has guessed as many frames as it may.
+  easing,         // Wait for one tick, to let the other side catch up.
 };
 
-inline constexpr std::size_t max_packet_size = rollback_max_packet_size;
+enum class BadPacket {
+  malformed,     // The bytes aren't a packet.
+  wrong_match,   // It has another match's id.
+  wrong_player,  // It's an echo, or both sides think that they're the same player.
+  impossible,    // Its frame numbers can't have come from this match's other session.
+};
+
+inline constexpr std::size_t max_packet_size = 1200;
 
 // Your engine. Its state must depend only on the inputs that it has been stepped with, in the same
 // way on both machines. These methods mustn't call the Session that's calling them.
@@ -91,13 +91,10 @@ class Session {
   [[nodiscard]] std::int64_t delivered_frames() const;
 
  private:
-  class Call;
-  void refuse_reentry() const;
+  struct Inner;
+  Inner &inner() const;
 
-  rollback_Session handle_;
-  Game &game_;
-  std::vector<std::uint8_t> snapshot_;  // Reused for each save. The library keeps its own copy.
-  bool is_in_call_ = false;
+  std::unique_ptr<Inner> inner_;
 };
 
 }  // namespace rollback

@@ -1,0 +1,164 @@
+// Plays scripted duels over bad links, and holds each frame against the same duel with no lag.
+#include "check.hpp"
+#include "online.hpp"
+
+using namespace duel;
+
+namespace {
+
+// An engine that checks each call against the scripts, which the library can't see.
+struct Witness : Engine {
+  Scripts scripts;
+  int max_rollback = 0;
+  std::int64_t confirmed = 0;  // What the session said before the call.
+  std::vector<rollback::Inputs> inputs;
+  std::vector<State> states;
+  bool is_rewound = false;
+  int rewinds = 0, longest_rewind = 0, endings_undone = 0;
+
+  void restore(std::span<const std::uint8_t> snapshot) noexcept override {
+    Engine::restore(snapshot);
+    is_rewound = true;
+    rewinds++;
+  }
+
+  void step(std::int64_t frame, rollback::Inputs given, bool is_replay) noexcept override {
+    CHECK(frame >= confirmed);
+    CHECK(is_replay == (frame < std::ssize(states)));
+    CHECK(state == (frame == 0 ? State{} : states.at(frame - 1)));
+    if (is_rewound) check_rewind_to(frame);
+    is_rewound = false;
+
+    Engine::step(frame, given, is_replay);
+    if (!is_replay) {
+      inputs.emplace_back();
+      states.emplace_back();
+    }
+
+    endings_undone += states.at(frame).is_over() && !state.is_over();
+    inputs.at(frame) = given;
+    states.at(frame) = state;
+  }
+
+  void check_rewind_to(std::int64_t frame) {
+    const rollback::Inputs guessed = inputs.at(frame);
+    CHECK(guessed.one != buttons_at(scripts[0], frame) ||
+          guessed.two != buttons_at(scripts[1], frame));
+    longest_rewind = std::max<int>(longest_rewind, std::ssize(states) - frame);
+    CHECK(longest_rewind <= max_rollback);
+  }
+};
+
+struct CheckedMatch : Match<Witness> {
+  // Plays the match to its end.
+  explicit CheckedMatch(const Setup &setup) : Match(setup) {
+    for (int side : {0, 1}) {
+      machines[side].game.scripts = setup.scripts;
+      machines[side].game.max_rollback = setup.max_rollback[side];
+    }
+
+    const std::vector<State> truth = fight_with_no_lag(setup.scripts);
+    while (!is_finished()) {
+      CHECK(now < 1'000'000);
+      tick();
+      for (auto &machine : machines) check_progress(machine, truth);
+    }
+
+    for (auto &machine : machines) CHECK(machine.game.state == truth.back() && machine.refused == 0);
+  }
+
+  static void check_progress(Machine<Witness> &machine, const std::vector<State> &truth) {
+    Witness &game = machine.game;
+    const std::int64_t confirmed = machine.session.confirmed_frames();
+    CHECK(confirmed >= game.confirmed);
+    CHECK(machine.session.frame() == std::ssize(game.states));
+    CHECK(machine.session.frame() - confirmed <= game.max_rollback);
+    for (; game.confirmed < confirmed; game.confirmed++) {
+      const State &expected = game.confirmed < std::ssize(truth) ? truth[game.confirmed] : truth.back();
+      CHECK(game.states[game.confirmed] == expected);
+    }
+  }
+};
+
+Setup both_ways(Conditions conditions) { return {.conditions = {conditions, conditions}}; }
+
+void a_win_on_a_wrong_guess_is_undone() {
+  const CheckedMatch match(both_ways({.delay = 5}));
+  const Witness &one = match.machines[0].game;
+  CHECK(one.endings_undone > 0);
+  CHECK(one.state.fighters[0].health == 0 && one.state.fighters[1].health == 1);
+}
+
+void a_predictable_player_causes_no_rewinds() {
+  Setup setup = both_ways({.delay = 3, .jitter = 4, .percent_lost = 30, .percent_repeated = 20});
+  setup.scripts = {Script{{forward, 60}, {slash, 11}, {forward, 12}, {slash, 11}}, Script{}};
+  const CheckedMatch match(setup);
+  CHECK(match.machines[0].game.rewinds == 0);
+  CHECK(match.machines[1].game.rewinds == 5);  // One for each change of buttons.
+}
+
+void ordinary_lag_never_holds_up_the_game() {
+  const CheckedMatch match(both_ways({.delay = 4, .jitter = 2, .percent_lost = 5}));
+  for (const auto &machine : match.machines) CHECK(machine.stalls == 0 && machine.easings == 0);
+}
+
+void an_outage_is_waited_out() {
+  const CheckedMatch match(both_ways({.delay = 2, .outage_from = 78, .outage_to = 678}));
+  for (const auto &machine : match.machines) CHECK(machine.stalls > 590);
+}
+
+void the_side_that_began_first_eases_off() {
+  Setup setup = both_ways({.delay = 2});
+  setup.late_start = 5;
+  const CheckedMatch match(setup);
+  CHECK(match.machines[0].easings == 4 && match.machines[1].easings == 0);
+}
+
+Setup random_setup(unsigned seed) {
+  std::mt19937 random(seed);
+  const auto below = [&](int limit) { return static_cast<int>(random() % limit); };
+  const Buttons moves[] = {rest, forward, forward, back, slash, slash | forward, parry};
+
+  Setup setup = {.scripts = {}, .late_start = below(40), .seed = seed};
+  for (int side : {0, 1}) {
+    const int longest_hold = 1 + below(30);
+    for (int count = 0; count < 200; count++) {
+      setup.scripts[side].push_back({moves[below(std::size(moves))], 1 + below(longest_hold)});
+    }
+
+    const int outage_from = below(300);
+    setup.conditions[side] = {below(15), below(20), below(80), below(30), outage_from,
+                              outage_from + below(200)};
+    setup.max_rollback[side] = std::array{1, 2, 8, 30, 120}[below(5)];
+  }
+  return setup;
+}
+
+void random_duels_over_random_links_end_as_with_no_lag() {
+  int rewinds = 0, longest_rewind = 0, endings_undone = 0;
+  for (unsigned seed = 0; seed < 1000; seed++) {
+    const CheckedMatch match(random_setup(seed));
+    for (const auto &machine : match.machines) {
+      rewinds += machine.game.rewinds;
+      longest_rewind = std::max(longest_rewind, machine.game.longest_rewind);
+      endings_undone += machine.game.endings_undone > 0;
+    }
+  }
+
+  // The duels have to be hard enough to show something.
+  std::printf("%d rewinds, of up to %d frames. %d players saw an ending undone.\n", rewinds,
+              longest_rewind, endings_undone);
+  CHECK(rewinds > 10'000 && longest_rewind == 120 && endings_undone > 50);
+}
+
+}  // namespace
+
+int main() {
+  a_win_on_a_wrong_guess_is_undone();
+  a_predictable_player_causes_no_rewinds();
+  ordinary_lag_never_holds_up_the_game();
+  an_outage_is_waited_out();
+  the_side_that_began_first_eases_off();
+  random_duels_over_random_links_end_as_with_no_lag();
+  std::puts("duel_test: passed");
+}

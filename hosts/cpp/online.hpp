@@ -1,0 +1,111 @@
+// Plays the duel on two machines, over a simulated link. Machine::tick is what a real game would do.
+#pragma once
+
+#include <map>
+#include <random>
+
+#include "duel.hpp"
+
+namespace duel {
+
+using Packet = std::vector<std::uint8_t>;
+
+// Times are in ticks, of which a game has 60 a second.
+struct Conditions {
+  int delay = 0;
+  int jitter = 0;  // Each packet takes up to this much longer, which reorders them.
+  int percent_lost = 0;
+  int percent_repeated = 0;
+  int outage_from = 0, outage_to = 0;  // Everything that's sent in this time is lost.
+};
+
+// One direction of the link.
+class Link {
+ public:
+  Link(Conditions conditions, unsigned seed) : conditions_(conditions), random_(seed) {}
+
+  void send(int now, const Packet &packet) {
+    const bool is_down = conditions_.outage_from <= now && now < conditions_.outage_to;
+    if (is_down || below(100) < conditions_.percent_lost) return;
+    for (int copies = below(100) < conditions_.percent_repeated ? 2 : 1; copies > 0; copies--) {
+      in_flight_.emplace(now + conditions_.delay + below(conditions_.jitter + 1), packet);
+    }
+  }
+
+  std::optional<Packet> arrival(int now) {
+    if (in_flight_.empty() || in_flight_.begin()->first > now) return std::nullopt;
+    return std::move(in_flight_.extract(in_flight_.begin()).mapped());
+  }
+
+ private:
+  int below(int limit) { return random_() % limit; }
+
+  Conditions conditions_;
+  std::mt19937 random_;
+  std::multimap<int, Packet> in_flight_;  // By time of arrival.
+};
+
+// One player's machine. `Game` is Engine, or something that also watches what it's told to do.
+template <class Game>
+struct Machine {
+  Game game;
+  rollback::Session session;
+  Script script;
+  int stalls = 0, easings = 0, refused = 0;
+
+  Machine(rollback::Config config, Script moves) : session(config, game), script(std::move(moves)) {}
+
+  // A last blow on the screen may rest on a guess. It only counts once its frame is confirmed.
+  bool is_decided() const {
+    return game.state.is_over() && session.confirmed_frames() >= game.state.frames;
+  }
+
+  // The other side needs this one's inputs to reach the same verdict.
+  bool may_leave() const { return is_decided() && session.delivered_frames() >= game.state.frames; }
+
+  void tick(int now, Link &incoming, Link &outgoing) {
+    while (const auto packet = incoming.arrival(now)) {
+      if (session.receive(*packet)) refused++;
+    }
+
+    if (!is_decided()) {
+      const rollback::Progress progress = session.advance(buttons_at(script, session.frame()));
+      stalls += progress == rollback::Progress::too_far_ahead;
+      easings += progress == rollback::Progress::easing;
+    }
+
+    outgoing.send(now, session.packet());
+  }
+};
+
+struct Setup {
+  Scripts scripts = comeback;
+  std::array<Conditions, 2> conditions = {};  // For what each player sends.
+  std::array<int, 2> max_rollback = {8, 8};
+  int late_start = 0;  // How many ticks after player one player two begins.
+  unsigned seed = 1;
+};
+
+template <class Game>
+struct Match {
+  std::array<Machine<Game>, 2> machines;
+  std::array<Link, 2> links;
+  int late_start;
+  int now = 0;
+
+  explicit Match(const Setup &setup)
+      : machines{{{{setup.seed, rollback::Player::one, setup.max_rollback[0]}, setup.scripts[0]},
+                  {{setup.seed, rollback::Player::two, setup.max_rollback[1]}, setup.scripts[1]}}},
+        links{{{setup.conditions[0], setup.seed * 2}, {setup.conditions[1], setup.seed * 2 + 1}}},
+        late_start(setup.late_start) {}
+
+  bool is_finished() const { return machines[0].may_leave() && machines[1].may_leave(); }
+
+  void tick() {
+    machines[0].tick(now, links[1], links[0]);
+    if (now >= late_start) machines[1].tick(now, links[0], links[1]);
+    now++;
+  }
+};
+
+}  // namespace duel
