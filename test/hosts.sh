@@ -6,3 +6,4 @@ stet build --lib c rollback.stet -o dist/c
 make --silent --jobs 4
 dist/session_test
 dist/duel_test
+dist/demo
