@@ -18,7 +18,8 @@ pub port Engine {
   step(frame: Size, inputs: Inputs, is_replay: Bool)
 }
 
-pub type Fight {
+// There's one engine, so this can't be copied. A copy could be stepped, and its steps forgotten.
+pub unique type Fight {
   // The next frame to be played.
   pub readonly frame: Size = 0,
   // The inputs that take a new game to the engine's present state.
@@ -27,7 +28,12 @@ pub type Fight {
   claim @history.size == @frame
 
 // The engine's bytes, and where the fight was when they were saved.
-pub type Snapshot { pub readonly state: List<u8>, pub readonly fight: Fight }
+pub type Snapshot {
+  pub readonly state: List<u8>,
+  frame: Size,
+  pub readonly history: ProofOnly<List<Inputs>>,
+}
+  claim @history.size == @frame
 
 pub fn Fight.new() -> Fight {
   claim result.frame == 0
@@ -36,19 +42,20 @@ pub fn Fight.new() -> Fight {
 }
 
 pub fn Fight.save(self) -> Snapshot {
-  claim result.fight.history == @history
+  claim result.history == @history
   claim last Engine.save returned state and result.state == state
 
-  Snapshot { state: Engine.save(), fight: self }
+  Snapshot { state: Engine.save(), frame: @frame, history: proof_only(@history) }
 }
 
 pub fn Fight.restore(edit self, snapshot: Snapshot) {
-  claim @history == snapshot.fight.history
+  claim @history == snapshot.history
   claim Engine.restore.calls.size == 1
   claim before Engine.restore(state) { state == snapshot.state }
 
   Engine.restore(snapshot.state)
-  self = snapshot.fight
+  @frame = snapshot.frame
+  @history = proof_only(snapshot.history)
 }
 
 pub fn Fight.step(edit self, inputs: Inputs, is_replay: Bool) {

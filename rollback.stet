@@ -5,7 +5,7 @@
 must only panic explicitly
 
 import ./fight { Engine, Fight }
-import ./input_log { Buttons }
+import ./input_log { Buttons, InputLog }
 import ./pacer { Pacer, pause_spacing }
 import ./packet { Packet }
 import ./timeline { MaxRollback, Player, Timeline, max_lead }
@@ -59,9 +59,19 @@ pub type Session {
   claim @delivered <= @timeline.local.size
   // This keeps the inputs that are still to be delivered inside the log.
   claim @timeline.remote.size <= @delivered + max_lead
+  // **Final is final.**
+  claim every method { @confirmed_frames() >= old @confirmed_frames() }
+  // What was chosen at the start never changes.
+  claim every method { @config() == old @config() }
+
+spec fn Session.config(self) -> Config {
+  Config { match_id: @match_id, player: @timeline.player, max_rollback: @timeline.max_rollback }
+}
 
 // Begins a match. The engine must be at frame 0, in the same state on both sides.
 export fn Session.new(config: Config) -> Session {
+  claim result.config() == config and result.frame() == 0
+
   Session { match_id: config.match_id, timeline: Timeline.new(config.player, config.max_rollback) }
 }
 
@@ -146,6 +156,7 @@ pub fn Session.outgoing(self) -> Packet {
 export fn Session.receive(edit self, datagram: [u8]) fails BadPacket {
   // **Strays are harmless.**
   claim if fails { identical(self, old self) }
+  claim never panics except [InputLog.push]  // Its count could overflow, after 2^56 frames.
 
   incoming = packet.decode(datagram) else fail :malformed
   if @refusal(incoming) is some(reason) { fail reason }

@@ -35,9 +35,7 @@ pub type Timeline {
   // **One fight.**
   claim every frame in 0..@confirmed { @was_played_with(frame, @remote.all[frame]) }
   claim every at, guess in @guesses { @was_played_with(@confirmed + at, guess.buttons) }
-  claim every at, guess in @guesses {
-    guess.snapshot.fight.history == @fight.history[..@confirmed + at]
-  }
+  claim every at, guess in @guesses { guess.snapshot.history == @fight.history[..@confirmed + at] }
 
 // Whether a frame was last played with the local player's real input, and `theirs` for the other.
 pub spec fn Timeline.was_played_with(self, frame: Int, theirs: Buttons) -> Bool {
