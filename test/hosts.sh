@@ -6,4 +6,5 @@ stet build --lib c rollback.stet -o dist/c
 make --silent --jobs 4
 dist/session_test
 dist/duel_test
+dist/limits_test
 dist/demo

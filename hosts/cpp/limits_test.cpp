@@ -1,0 +1,97 @@
+// Runs the library at its largest sizes, and prints what that costs.
+#include <chrono>
+#include <cstring>
+
+#include "check.hpp"
+#include "online.hpp"
+
+using namespace rollback;
+
+namespace {
+
+// A game of any size, whose state is a hash of all its inputs, kept at both ends of the snapshot.
+struct Ballast : Game {
+  std::size_t snapshot_size;
+  std::uint64_t hash = 0;
+
+  explicit Ballast(std::size_t size) : snapshot_size(size) {}
+
+  void save(std::vector<std::uint8_t> &snapshot) noexcept override {
+    snapshot.resize(snapshot_size);
+    std::memcpy(snapshot.data(), &hash, sizeof hash);
+    std::memcpy(snapshot.data() + snapshot_size - sizeof hash, &hash, sizeof hash);
+  }
+
+  void restore(std::span<const std::uint8_t> snapshot) noexcept override {
+    CHECK(snapshot.size() == snapshot_size);
+    std::memcpy(&hash, snapshot.data(), sizeof hash);
+    CHECK(std::memcmp(&hash, snapshot.last(sizeof hash).data(), sizeof hash) == 0);
+  }
+
+  void step(std::int64_t, Inputs inputs, bool) noexcept override {
+    hash = (hash * 1'000'003 + inputs.one) * 1'000'003 + inputs.two;
+  }
+};
+
+// These use all 32 bits and change on every frame, so every guess is wrong.
+Buttons mashing(int side, std::int64_t frame) { return (frame * 2 + side + 1) * 2'654'435'761u; }
+
+void play(std::int64_t frames, std::size_t snapshot_size, int max_rollback, int delay) {
+  const duel::Conditions conditions = {.delay = delay, .jitter = 3, .percent_lost = 10};
+  duel::Link links[] = {{conditions, 1}, {conditions, 2}};
+  Ballast games[] = {Ballast(snapshot_size), Ballast(snapshot_size)};
+  Session sessions[] = {{{9, Player::one, max_rollback}, games[0]},
+                        {{9, Player::two, max_rollback}, games[1]}};
+
+  std::size_t largest_packet = 0;
+  int now = 0;
+  const auto start = std::chrono::steady_clock::now();
+  for (; sessions[0].confirmed_frames() < frames || sessions[1].confirmed_frames() < frames; now++) {
+    CHECK(now < frames * 3 + 1000);
+    for (int side : {0, 1}) {
+      Session &session = sessions[side];
+      while (const auto packet = links[1 - side].arrival(now)) CHECK(!session.receive(*packet));
+      if (session.frame() < frames) (void)session.advance(mashing(side, session.frame()));
+      else session.settle();
+
+      const duel::Packet packet = session.packet();
+      largest_packet = std::max(largest_packet, packet.size());
+      links[side].send(now, packet);
+    }
+  }
+  const std::chrono::duration<double, std::micro> taken = std::chrono::steady_clock::now() - start;
+
+  Ballast no_lag(snapshot_size);
+  for (std::int64_t frame = 0; frame < frames; frame++) {
+    no_lag.step(frame, {mashing(0, frame), mashing(1, frame)}, false);
+  }
+  CHECK(games[0].hash == no_lag.hash && games[1].hash == no_lag.hash);
+  CHECK(largest_packet <= max_packet_size);
+  std::printf("%8lld frames, %7zu-byte snapshots, max_rollback %3d: %7.1f us a tick, packets to %zu bytes\n",
+              static_cast<long long>(frames), snapshot_size, max_rollback, taken.count() / now / 2,
+              largest_packet);
+}
+
+void the_largest_datagrams_of_junk_are_refused() {
+  Ballast game(16);
+  Session session({9, Player::one}, game);
+  for (int byte = 0; byte < 256; byte++) {
+    // After a record's opening, some of these bytes nest as deeply as there's room for.
+    duel::Packet junk(65'535, byte);
+    CHECK(session.receive(junk) == BadPacket::malformed);
+    junk[0] = session.packet()[0];
+    CHECK(session.receive(junk) == BadPacket::malformed);
+  }
+}
+
+}  // namespace
+
+int main() {
+  constexpr std::int64_t minute = 60 * 60;
+  play(8 * 60 * minute, 64, 8, 4);
+  play(minute, 64 << 10, 8, 4);
+  play(minute / 6, 1 << 20, 8, 4);
+  play(minute, 4 << 10, 120, 130);
+  the_largest_datagrams_of_junk_are_refused();
+  std::puts("limits_test: passed");
+}
