@@ -3,12 +3,22 @@
 ## Open questions
 - SPEC.md doesn't say what a player's input is. It's 32 bits a frame here, which the library only compares.
 - SPEC.md doesn't say who decides that the fight is over. The engine does, since it has the rules, and the library tells it which frames are final.
+- "As it would with no lag" is taken to mean the same buttons on the same frames. So there's no input delay, and buttons that are offered on a tick that waits belong to no frame.
+- SPEC.md doesn't say how far ahead is too far. The engine chooses, up to 120 frames, which keeps a packet within one datagram.
 
 ## Rules that must always hold
 1. **One fight.** Once all inputs are in, both of us have seen the same fight, and it's the one that we'd have had with no lag.
-2. **Final is final.** A frame that I was told is confirmed is never played again, so a win is never taken back.
+2. **Final is final.** A frame that I was told is confirmed is never played again, so a confirmed win is never taken back.
 3. **No needless rewind.** My game is only rewound when a guess turned out to be wrong.
 4. **Never too far ahead.** My game never runs further ahead of my friend's inputs than it can rewind. It's told to wait instead.
-5. **No lost presses.** Whatever the link delays, drops, repeats or reorders, each of my inputs reaches my friend's game, on its own frame, as soon as one later packet gets through.
+5. **No lost presses.** Whatever the link delays, drops, repeats or reorders, each input that my game played reaches my friend's game, on its own frame, as soon as one later packet gets through.
 6. **No freeze.** While packets get through, we're never both left waiting for each other.
-7. **Strays are harmless.** Garbage, or a packet from another match, changes nothing and crashes nothing.
+7. **Strays are harmless.** Bytes that aren't a packet, or a packet from another match, change nothing and crash nothing.
+
+## Other rules
+- Until the other player's first input arrives, the guess is that no button is held.
+- There's no handshake. The side that starts first plays `max_rollback` frames and waits.
+- `receive` never calls the engine. However many packets arrive, the next `advance` or `settle` rewinds at most once.
+- A snapshot is only taken before a frame that's played on a guess.
+- A side eases off when it has been about a frame and a half in front for a while. A gap of one frame is left alone.
+- A session can't rejoin a match. If either side starts again, both need new sessions with a new `match_id`.
