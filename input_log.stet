@@ -53,9 +53,5 @@ pub fn InputLog.merge(edit self, first: Size, inputs: [Buttons]) {
   spec known = min(old @size - first, inputs.size)
   claim @all == old @all + inputs[known..]
 
-  for at, buttons in inputs[min(@size - first, inputs.size)..] {
-    invariant @all == old @all + inputs[known..known + at]
-
-    @push(buttons)
-  }
+  for buttons in inputs[min(@size - first, inputs.size)..] { @push(buttons) }
 }
