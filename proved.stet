@@ -115,3 +115,11 @@ pub fn Match.resume(edit self, buttons: Buttons) {
   @advance(buttons)
   @advance(buttons)
 }
+
+// **Strays are harmless.** Whatever a session of another match has done, its packet is refused.
+pub fn hear_another_match(edit session: Session, stranger: Session) {
+  require stranger.match_id != session.match_id
+  claim fails :wrong_match and identical(session, old session)
+
+  session.receive(stranger.packet())
+}

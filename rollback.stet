@@ -4,6 +4,7 @@
 
 must only panic explicitly
 
+import bytes
 import ./fight { Engine, Fight }
 import ./input_log { Buttons, InputLog }
 import ./pacer { Pacer, pause_spacing }
@@ -156,6 +157,13 @@ pub fn Session.outgoing(self) -> Packet {
 export fn Session.receive(edit self, datagram: [u8]) fails BadPacket {
   // **Strays are harmless.**
   claim if fails { identical(self, old self) }
+  claim match bytes.try_decode<Packet>(datagram) {
+    none => fails :malformed
+    some(sent) if sent.match_id != @match_id => fails :wrong_match
+    some(sent) if sent.sender == @timeline.player => fails :wrong_player
+    some(sent) => if (old self).could_be_sent(sent) { succeeds } else { fails :impossible }
+  }
+
   claim never panics except [InputLog.push]  // Its count could overflow, after 2^56 frames.
 
   incoming = packet.decode(datagram) else fail :malformed
@@ -167,6 +175,13 @@ export fn Session.receive(edit self, datagram: [u8]) fails BadPacket {
 
   @timeline.learn(incoming.first, incoming.inputs)
   @delivered = max(@delivered, incoming.received)
+}
+
+// Whether a packet's frame numbers fit what this session has played and heard.
+spec fn Session.could_be_sent(self, sent: Packet) -> Bool {
+  sent.received <= @frame()
+    and sent.first <= @timeline.remote.size
+    and sent.first + sent.inputs.size <= sent.received + 120
 }
 
 fn Session.refusal(self, incoming: Packet) -> BadPacket? {

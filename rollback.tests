@@ -89,6 +89,16 @@ test "strays are refused, each for its reason" {
   expect ann.engine.played == [(1, 2)]
 }
 
+test "every bit of a match's id counts" {
+  id: u64 = each(0, 77, u64.max_value())
+  other_id = id ^ (u64(1) << each(0..64))
+  var ann = Session.new(Config { match_id: id, player: :one, max_rollback: 8 })
+  bo = Session.new(Config { match_id: id, player: :two, max_rollback: 8 })
+  stranger = Session.new(Config { match_id: other_id, player: :two, max_rollback: 8 })
+  expect ann.receive(stranger.packet()) fails :wrong_match
+  expect ann.receive(bo.packet()) succeeds
+}
+
 test "the longest backlog fits in a packet, and is played in full" {
   var ann = side(:one, max_lead), bo = side(:two, max_lead)
   while bo.session.frame() < max_lead { _ = bo.advance(0xffff_fff0) }
