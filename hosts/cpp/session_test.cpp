@@ -6,6 +6,7 @@
 #include <functional>
 #include <stdexcept>
 #include <thread>
+#include <utility>
 
 #include "check.hpp"
 #include "rollback.hpp"
@@ -80,6 +81,19 @@ void strays_are_refused() {
   CHECK(restarted.ann.receive(pair.bo.packet()) == BadPacket::impossible);
 }
 
+void every_bit_of_a_match_id_counts() {
+  Tape game;
+  for (const std::uint64_t id : {std::uint64_t{0}, std::uint64_t{7}, UINT64_MAX}) {
+    Session ann({.match_id = id, .player = Player::one}, game);
+    const Session bo({.match_id = id, .player = Player::two}, game);
+    CHECK(!ann.receive(bo.packet()));
+    for (int bit = 0; bit < 64; bit++) {
+      const Session stranger({.match_id = id ^ (1ull << bit), .player = Player::two}, game);
+      CHECK(ann.receive(stranger.packet()) == BadPacket::wrong_match);
+    }
+  }
+}
+
 bool is_accepted(int max_rollback) {
   Tape game;
   try {
@@ -104,19 +118,37 @@ void a_game_may_drive_another_session() {
   CHECK(inner.ann_game.played == (Bytes{8, 0, 8, 0, 8, 0}));
 }
 
-void a_game_that_calls_its_own_session_aborts() {
+// Whether the process aborts if a game makes this call on its own session, in the middle of a step.
+bool aborts_in_a_step(const std::function<void(Session &)> &call) {
   const pid_t child = fork();
   if (child == 0) {
     close(STDERR_FILENO);
     Pair pair;
-    pair.ann_game.on_step = [&] { (void)pair.ann.frame(); };
+    bool is_called = false;
+    pair.ann_game.on_step = [&] {
+      if (std::exchange(is_called, true)) return;  // Or a nested `advance` would never end.
+      call(pair.ann);
+      _exit(0);
+    };
     pair.play(1, 2);
     _exit(0);
   }
 
   int status = 0;
   CHECK(waitpid(child, &status, 0) == child);
-  CHECK(WIFSIGNALED(status) && WTERMSIG(status) == SIGABRT);
+  return WIFSIGNALED(status) && WTERMSIG(status) == SIGABRT;
+}
+
+void a_game_that_calls_its_own_session_aborts() {
+  CHECK(!aborts_in_a_step([](Session &) {}));
+  CHECK(aborts_in_a_step([](Session &own) { own.receive({}); }));
+  CHECK(aborts_in_a_step([](Session &own) { (void)own.advance(0); }));
+  CHECK(aborts_in_a_step([](Session &own) { own.settle(); }));
+  CHECK(aborts_in_a_step([](Session &own) { (void)own.packet(); }));
+  CHECK(aborts_in_a_step([](Session &own) { (void)own.frame(); }));
+  CHECK(aborts_in_a_step([](Session &own) { (void)own.confirmed_frames(); }));
+  CHECK(aborts_in_a_step([](Session &own) { (void)own.delivered_frames(); }));
+  CHECK(aborts_in_a_step([](Session &own) { own.~Session(); }));
 }
 
 void matches_on_different_threads_keep_apart() {
@@ -145,6 +177,7 @@ int main() {
   each_snapshot_comes_back_as_it_was_saved();
   a_silent_peer_means_waiting();
   strays_are_refused();
+  every_bit_of_a_match_id_counts();
   a_bad_config_throws();
   a_game_may_drive_another_session();
   a_game_that_calls_its_own_session_aborts();
