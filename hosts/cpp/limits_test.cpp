@@ -1,4 +1,6 @@
 // Runs the library at its largest sizes, and prints what that costs.
+#include <malloc.h>
+
 #include <chrono>
 #include <cstring>
 
@@ -72,6 +74,39 @@ void play(std::int64_t frames, std::size_t snapshot_size, int max_rollback, int 
               largest_packet);
 }
 
+// The bytes that this thread has from glibc's malloc, which the library uses too.
+std::int64_t heap_in_use() {
+  const auto heap = mallinfo2();
+  return heap.uordblks + heap.hblkhd;
+}
+
+void memory_is_bounded_and_given_back() {
+  constexpr int snapshot_size = 32 << 10, max_rollback = 8;
+  // For the sessions themselves, and what malloc keeps at hand. One more snapshot wouldn't fit.
+  constexpr int allowance = snapshot_size - 1;
+  // Each session also has the buffer that its game saves into.
+  constexpr int for_snapshots = 2 * (max_rollback + 1) * snapshot_size;
+
+  const std::int64_t before = heap_in_use();
+  {
+    Ballast games[] = {Ballast(snapshot_size), Ballast(snapshot_size)};
+    Session sessions[] = {{{9, Player::one, max_rollback}, games[0]},
+                          {{9, Player::two, max_rollback}, games[1]}};
+    for (int round = 0; round < 2000; round++) {
+      for (int side : {0, 1}) CHECK(!sessions[side].receive(sessions[1 - side].packet()));
+      for (int side : {0, 1}) {
+        Session &session = sessions[side];
+        while (session.advance(mashing(side, session.frame())) != Progress::too_far_ahead) {}
+      }
+
+      // Both sides have now guessed all that they may.
+      const std::int64_t held = heap_in_use() - before;
+      CHECK(for_snapshots <= held && held <= for_snapshots + allowance);
+    }
+  }
+  CHECK(heap_in_use() - before <= allowance);
+}
+
 void the_largest_datagrams_of_junk_are_refused() {
   Ballast game(16);
   Session session({9, Player::one}, game);
@@ -92,6 +127,7 @@ int main() {
   play(minute, 64 << 10, 8, 4);
   play(minute / 6, 1 << 20, 8, 4);
   play(minute, 4 << 10, 120, 130);
+  memory_is_bounded_and_given_back();
   the_largest_datagrams_of_junk_are_refused();
   std::puts("limits_test: passed");
 }
