@@ -62,12 +62,17 @@ pub type Session {
   claim @timeline.remote.size <= @delivered + max_lead
   // **Final is final.**
   claim every method { @confirmed_frames() >= old @confirmed_frames() }
+  // Nothing brings a pause for easing forward.
+  claim every method { @earliest_pause() >= old @earliest_pause() }
   // What was chosen at the start never changes.
   claim every method { @config() == old @config() }
 
 spec fn Session.config(self) -> Config {
   Config { match_id: @match_id, player: @timeline.player, max_rollback: @timeline.max_rollback }
 }
+
+// The number of frames that have to have been played before the next pause for easing.
+spec fn Session.earliest_pause(self) -> Int { @frame() + @pacer.countdown }
 
 // Begins a match. The engine must be at frame 0, in the same state on both sides.
 export fn Session.new(config: Config) -> Session {
@@ -98,7 +103,12 @@ export fn Session.advance(edit self, buttons: Buttons) -> Progress {
   // **Never too far ahead.**
   claim (result is :too_far_ahead) == (start.lead() >= start.max_rollback)
 
-  // Two pauses for easing always have `pause_spacing` frames between them.
+  // Two pauses for easing have at least ten frames between them. The number is written out, so that
+  // the pacer's own constant can't loosen the rule.
+  claim if result is :easing {
+    @frame() >= old @earliest_pause() and @earliest_pause() >= @frame() + 10
+  }
+
   spec countdown = old @pacer.countdown
   claim match result {
     :easing => countdown == 0 and @pacer.countdown == pause_spacing

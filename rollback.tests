@@ -275,3 +275,25 @@ test "a faster clock is eased before it has to stall" {
   expect 0 <= pace.gap <= 3
   expect pace.easings[1] == 0 and pace.stalls == [0, 0]
 }
+
+test "a side that's far in front pauses after every tenth frame, and no sooner" {
+  var ann = side(:one, max_lead), bo = side(:two, max_lead), paused_at = List<Int>()
+  for _ in 0..100 { _ = ann.advance(0) }
+  for _ in 0..100 {
+    bo.hear(ann)
+    _ = bo.advance(0)
+    ann.hear(bo)
+    if ann.advance(0) is :easing { paused_at.push(ann.session.frame()) }
+  }
+
+  expect paused_at.size >= 9
+  for at in 1..paused_at.size { expect paused_at[at] - paused_at[at - 1] == 10 }
+}
+
+test "a gap of one frame is left alone, and a gap of two is eased to one" {
+  delay = each(1, 5, 10)
+  expect pace_under(Conditions { delay, late_start: 1 }, 300)
+    == Pace { gap: 1, easings: [0, 0], stalls: [0, 0] }
+  expect pace_under(Conditions { delay, late_start: 2 }, 300)
+    == Pace { gap: 1, easings: [1, 0], stalls: [0, 0] }
+}
