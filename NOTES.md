@@ -14,6 +14,7 @@
 5. **No lost presses.** Whatever the link delays, drops, repeats or reorders, each input that my game played reaches my friend's game, on its own frame, as soon as one later packet gets through.
 6. **No freeze.** While packets get through, we're never both left waiting for each other.
 7. **Strays are harmless.** Bytes that aren't a packet, or a packet from another match, change nothing and crash nothing.
+8. **Each sound once.** My game is told of each frame as new exactly once, and as a replay every time after that.
 
 ## Other rules
 - Until the other player's first input arrives, the guess is that no button is held.

@@ -10,6 +10,8 @@ pub data Recorder {
   restores: Int = 0,
   // The frame of each step that was marked as a replay.
   replays: List<Int> = [],
+  // How many frames have played their sounds. Like real sounds, they aren't undone by a restore.
+  frames_heard: Int = 0,
 }
 
 pub Recorder is Engine {
@@ -25,7 +27,8 @@ pub Recorder is Engine {
 
   fn step(edit self, frame: Size, inputs: Inputs, is_replay: Bool) {
     if frame != @played.size { panic("frame {frame} is out of order") }
-    if is_replay { @replays.push(frame) }
+    if is_replay != (frame < @frames_heard) { panic("frame {frame} has the wrong is_replay") }
+    if is_replay { @replays.push(frame) } else { @frames_heard += 1 }
     @played.push((inputs.one, inputs.two))
   }
 }

@@ -122,6 +122,11 @@ export fn Session.advance(edit self, buttons: Buttons) -> Progress {
   // **Final is final.**
   claim before Engine.step(frame, _, _) { frame >= old @confirmed_frames() }
 
+  // **Each sound once.** One step isn't a replay if there's a new frame, and otherwise none is.
+  claim before Engine.step(frame, _, is_replay) { is_replay == (frame < old @frame()) }
+  claim Engine.step(is_replay: false).calls.size == if result is :advanced { 1 } else { 0 }
+  claim before Engine.step(frame, _, is_replay) { is_replay or frame == old @frame() }
+
   _ = @timeline.settle()
   if @timeline.is_too_far_ahead() { return :too_far_ahead }
   if @pacer.take_pause() { return :easing }
@@ -141,6 +146,9 @@ export fn Session.settle(edit self) -> Size {
 
   // **Final is final.**
   claim before Engine.step(frame, _, _) { frame >= old @confirmed_frames() }
+
+  // **Each sound once.**
+  claim before Engine.step(frame, _, is_replay) { is_replay and frame < old @frame() }
 
   @timeline.settle()
 }

@@ -159,6 +159,7 @@ fn run_and_check(edit link: Link, event: Event, limits: [Int; 2]) {
     expect now.engine.played[..confirmed] == truth[..confirmed]
     expect now.engine.played.size == now.pressed.size
     expect now.pressed.size - confirmed <= limits[at]
+    expect now.engine.frames_heard == now.pressed.size
 
     // A rewind goes back to a frame that was really wrong, and no further.
     if now.engine.replays.get(engine.replays.size) is some(frame) {

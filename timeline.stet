@@ -92,6 +92,9 @@ pub fn Timeline.settle(edit self) -> Size {
   // **Final is final.**
   claim before Engine.step(frame, _, _) { frame >= old @confirmed }
 
+  // **Each sound once.**
+  claim Engine.step(is_replay: false).calls.size == 0
+
   checkable = min(@fight.frame, @remote.size) - @confirmed
   var right = 0
   while right < checkable and @guesses[right].buttons == @remote.at(@confirmed + right) {
@@ -115,6 +118,7 @@ pub fn Timeline.play(edit self, buttons: Buttons) {
   proved require @is_settled() and @fight.frame == @local.size
   claim @is_settled() and @fight.frame == @local.size
   claim @local.all == old @local.all + [buttons]
+  claim Engine.step(is_replay: false).calls.size == 1
 
   @local.push(buttons)
   @play_next(is_replay: false)
