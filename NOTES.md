@@ -9,7 +9,7 @@
 ## Rules that must always hold
 1. **One fight.** Once all inputs are in, both of us have seen the same fight, and it's the one that we'd have had with no lag.
 2. **Final is final.** A frame that I was told is confirmed is never played again, so a confirmed win is never taken back.
-3. **No needless rewind.** My game is only rewound when a guess turned out to be wrong.
+3. **No needless rewind.** My game is only rewound when a guess turned out to be wrong, and no further than the first such guess.
 4. **Never too far ahead.** My game never runs further ahead of my friend's inputs than it can rewind. It's told to wait instead.
 5. **No lost presses.** Whatever the link delays, drops, repeats or reorders, each input that my game played reaches my friend's game, on its own frame, as soon as one later packet gets through.
 6. **No freeze.** While packets get through, we're never both left waiting for each other.

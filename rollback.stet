@@ -116,8 +116,15 @@ export fn Session.advance(edit self, buttons: Buttons) -> Progress {
     :too_far_ahead => @pacer.countdown == countdown
   }
 
-  // **No needless rewind.**
+  // **No needless rewind.** There's one at most, and it goes no further than the first wrong guess.
   claim if start.guessed_right() { Engine.restore never called }
+  claim Engine.restore.calls.size == if start.guessed_right() { 0 } else { 1 }
+  claim before Engine.step(frame, _, _) {
+    frame == old @frame() or not start.guessed_right_before(frame + 1)
+  }
+
+  // However late a packet is, it can't make a tick take longer than the engine allowed for.
+  claim Engine.step.calls.size <= start.max_rollback + 1
 
   // **Final is final.**
   claim before Engine.step(frame, _, _) { frame >= old @confirmed_frames() }
@@ -141,8 +148,13 @@ export fn Session.advance(edit self, buttons: Buttons) -> Progress {
 export fn Session.settle(edit self) -> Size {
   claim @timeline.is_settled() and @timeline.local.all == old @timeline.local.all
 
-  // **No needless rewind.**
-  claim if (old @timeline).guessed_right() { Engine.restore never called }
+  // **No needless rewind.** There's one at most, and it goes back to the first wrong guess.
+  spec start = old @timeline
+  claim if start.guessed_right() { Engine.restore never called }
+  claim Engine.restore.calls.size == if start.guessed_right() { 0 } else { 1 }
+  claim before Engine.step(frame, _, _) { not start.guessed_right_before(frame + 1) }
+  claim start.guessed_right_before(@frame() - result)
+  claim Engine.step.calls.size == result and result <= start.max_rollback
 
   // **Final is final.**
   claim before Engine.step(frame, _, _) { frame >= old @confirmed_frames() }

@@ -48,8 +48,13 @@ pub spec fn Timeline.was_played_with(self, frame: Int, theirs: Buttons) -> Bool 
 }
 
 // Whether the engine's state agrees with every remote input that has arrived.
-pub spec fn Timeline.guessed_right(self) -> Bool {
-  every frame in 0..min(@fight.frame, @remote.size) { @was_played_with(frame, @remote.all[frame]) }
+pub spec fn Timeline.guessed_right(self) -> Bool { @guessed_right_before(@fight.frame) }
+
+// The same, of just the frames before `end`.
+pub spec fn Timeline.guessed_right_before(self, end: Int) -> Bool {
+  every frame in 0..min(@fight.frame, @remote.size) {
+    if frame < end { @was_played_with(frame, @remote.all[frame]) }
+  }
 }
 
 // Whether every guess that can be checked has been.
@@ -87,7 +92,12 @@ pub fn Timeline.settle(edit self) -> Size {
   claim @confirmed >= old @confirmed
 
   // **No needless rewind.**
-  claim if (old self).guessed_right() { Engine.restore never called and Engine.step never called }
+  spec start = old self
+  claim if start.guessed_right() { Engine.restore never called and Engine.step never called }
+  claim Engine.restore.calls.size == if start.guessed_right() { 0 } else { 1 }
+  claim before Engine.step(frame, _, _) { not start.guessed_right_before(frame + 1) }
+  claim Engine.step.calls.size == result and result <= @max_rollback
+  claim start.guessed_right_before(@fight.frame - result)
 
   // **Final is final.**
   claim before Engine.step(frame, _, _) { frame >= old @confirmed }
