@@ -8,7 +8,8 @@ import ./packet { Packet }
 import ./rollback { Config, Session }
 import ./timeline { MaxRollback, max_lead }
 
-type Sent { datagram: List<u8>, packet: Packet }
+// `played` and `heard` are how many frames the sender had of its own inputs and of the other's.
+type Sent { datagram: List<u8>, packet: Packet, played: Size, heard: Size }
 
 type Side { session: Session, sent: List<Sent> = [] }
 
@@ -28,7 +29,10 @@ spec fn is_heard_truly(speaker: Side, listener: Session) -> Bool {
   speaker.session.delivered <= heard(listener).size <= pressed(speaker.session).size
     and heard(listener) == pressed(speaker.session)[..heard(listener).size]
     and every sent in speaker.sent {
-      bytes.spells(sent.datagram, sent.packet) and is_from(sent.packet, speaker.session)
+      bytes.spells(sent.datagram, sent.packet)
+        and is_from(sent.packet, speaker.session)
+        and sent.packet.first + sent.packet.inputs.size == sent.played
+        and sent.packet.received == sent.heard
     }
 }
 
@@ -57,7 +61,15 @@ pub fn Match.advance(edit self, buttons: Buttons) { _ = @here.session.advance(bu
 pub fn Match.settle(edit self) { _ = @here.session.settle() }
 
 pub fn Match.send(edit self) {
-  @here.sent.push(Sent { datagram: @here.session.packet(), packet: @here.session.outgoing() })
+  session = @here.session
+  sent = Sent {
+    datagram: session.packet(),
+    packet: session.outgoing(),
+    played: session.frame(),
+    heard: session.timeline.remote.size,
+  }
+
+  @here.sent.push(sent)
 }
 
 // Delivers any one of the packets that the other side has sent.
@@ -66,6 +78,12 @@ pub fn Match.deliver(edit self, which: Size) {
 
   // A real packet is never refused, however late it is.
   claim succeeds
+
+  // **No lost presses.** It brings every input that was played before it was sent, and the news of
+  // every one that had arrived by then.
+  spec sent = old @there.sent[which]
+  claim heard(@here.session).size == max(heard(old @here.session).size, sent.played)
+  claim @here.session.delivered_frames() == max(old @here.session.delivered_frames(), sent.heard)
 
   @here.session.receive(@there.sent[which].datagram)
 }
@@ -80,6 +98,13 @@ pub proof fn confirmed_frames_are_as_with_no_lag(duel: Match) {
     played = mine.timeline.fight.history[frame]
     played.one == pressed(one)[frame] and played.two == pressed(two)[frame]
   }
+}
+
+// A side that leaves once `delivered_frames` covers the fight never leaves the other one short.
+pub proof fn delivered_inputs_have_arrived(duel: Match) {
+  delivered = duel.here.session.delivered_frames()
+  claim delivered <= heard(duel.there.session).size
+  claim heard(duel.there.session)[..delivered] == pressed(duel.here.session)[..delivered]
 }
 
 // **No lost presses.** One packet is enough to confirm every frame that both sides have played.
@@ -112,6 +137,17 @@ pub fn Match.resume(edit self, buttons: Buttons) {
   claim succeeds and @here.session.frame() > old @here.session.frame()
 
   @catch_up()
+  @advance(buttons)
+  @advance(buttons)
+}
+
+// **No freeze.** Nor need the packet be fresh. Any will do that was sent at this side's frame or
+// later, as all are that the other side sends while it waits in front.
+pub fn Match.resume_late(edit self, which: Size, buttons: Buttons) {
+  require which < @there.sent.size and @here.session.frame() <= @there.sent[which].played
+  claim succeeds and @here.session.frame() > old @here.session.frame()
+
+  @deliver(which)
   @advance(buttons)
   @advance(buttons)
 }
