@@ -96,6 +96,8 @@ export fn Session.delivered_frames(self) -> Size { @delivered }
 // `buttons` wasn't used.
 export fn Session.advance(edit self, buttons: Buttons) -> Progress {
   spec start = old @timeline
+  claim terminates
+  claim never panics except [InputLog.push]  // Its count could overflow, after 2^56 frames.
   claim @timeline.is_settled()
   claim @timeline.local.all
     == if result is :advanced { start.local.all + [buttons] } else { start.local.all }
@@ -146,6 +148,8 @@ export fn Session.advance(edit self, buttons: Buttons) -> Progress {
 // Corrects any wrong guess without playing a new frame, as when the fight seems to be over. Returns
 // the number of frames that were replayed.
 export fn Session.settle(edit self) -> Size {
+  claim terminates
+  claim never panics
   claim @timeline.is_settled() and @timeline.local.all == old @timeline.local.all
 
   // **No needless rewind.** There's one at most, and it goes back to the first wrong guess.
@@ -167,12 +171,18 @@ export fn Session.settle(edit self) -> Size {
 
 // Returns the packet to send. Send one on every tick, even while waiting.
 export fn Session.packet(self) -> List<u8> {
+  claim terminates
+  claim never panics
+
+  // The prover knows of no limit on an encoding's size, so only the number of inputs is proved.
   tested claim result.size <= max_packet_size
 
   @outgoing().encode()
 }
 
 pub fn Session.outgoing(self) -> Packet {
+  claim result.inputs.size <= 240
+
   Packet {
     match_id: @match_id,
     sender: @timeline.player,
@@ -194,6 +204,7 @@ export fn Session.receive(edit self, datagram: [u8]) fails BadPacket {
     some(sent) => if (old self).could_be_sent(sent) { succeeds } else { fails :impossible }
   }
 
+  claim terminates
   claim never panics except [InputLog.push]  // Its count could overflow, after 2^56 frames.
 
   incoming = packet.decode(datagram) else fail :malformed
