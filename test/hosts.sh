@@ -8,3 +8,12 @@ dist/session_test
 dist/duel_test
 dist/limits_test
 dist/demo
+
+# Builds README.md's example by README.md's own command, in a folder of its own, and runs it.
+work=$(mktemp -d)
+trap 'rm -r "$work"' EXIT
+ln -s "$PWD/hosts" "$PWD/dist" "$work"
+cp hosts/cpp/readme_test.cpp "$work/game.cpp"
+sed -n '/^```cpp$/,/^```$/p' README.md | grep -v '^```' > "$work/readme_example.hpp"
+link=$(grep '^    c++ ' README.md)
+(cd "$work" && sh -c "$link -Wall -Wextra -Werror" && ./a.out)

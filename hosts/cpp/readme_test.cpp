@@ -1,0 +1,127 @@
+// Runs the example in README.md, as it's written there, on both sides of a bad link. test/hosts.sh
+// cuts it out as readme_example.hpp, and this file has the parts that it leaves to the reader.
+#include <semaphore>
+#include <thread>
+
+#include "check.hpp"
+#include "online.hpp"
+
+// What one player saw and heard.
+struct Screen {
+  duel::Script script;
+  std::int64_t frames_heard = 0;  // The frames that weren't muted.
+  int draws = 0, waits = 0, strays = 0, endings_undone = 0;
+  std::optional<duel::State> announced = {};
+};
+
+thread_local Screen *screen;
+
+struct World {
+  duel::State state;
+
+  void write(std::vector<std::uint8_t> &snapshot) const {
+    snapshot.resize(sizeof state);
+    std::memcpy(snapshot.data(), &state, sizeof state);
+  }
+
+  void read(std::span<const std::uint8_t> snapshot) {
+    const bool was_over = is_over();
+    std::memcpy(&state, snapshot.data(), sizeof state);
+    screen->endings_undone += was_over && !is_over();
+  }
+
+  void update(std::int64_t frame, rollback::Buttons one, rollback::Buttons two, bool is_muted) {
+    if (!is_muted) CHECK(frame == screen->frames_heard++);
+    state.step({one, two});
+  }
+
+  bool is_over() const { return state.is_over(); }
+  std::int64_t last_blow_frame() const { return state.frames - 1; }
+
+  void show_winner() {
+    CHECK(!screen->announced || screen->announced == state);
+    screen->announced = state;
+  }
+
+  void show_waiting() { screen->waits++; }
+  void draw() { screen->draws++; }
+};
+
+rollback::Buttons read_buttons() { return duel::buttons_at(screen->script, screen->frames_heard); }
+
+constexpr int ticks = 600;
+
+// The example keeps its thread until the match ends. So each side has one, and they take a tick in
+// turn, which makes every run the same.
+struct Socket {
+  duel::Link &incoming, &outgoing;
+  std::binary_semaphore &my_turn, &their_turn;
+  int now = -1;
+
+  bool next_tick() {
+    if (now >= 0) their_turn.release();
+    if (++now == ticks) return false;
+    my_turn.acquire();
+    return true;
+  }
+
+  std::optional<duel::Packet> receive() { return incoming.arrival(now); }
+  void send(const duel::Packet &packet) { outgoing.send(now, packet); }
+  void log_stray(rollback::BadPacket) { screen->strays++; }
+};
+
+#include "readme_example.hpp"
+
+namespace {
+
+// Plays the comeback, and expects both sides to announce the ending that it has with no lag.
+std::array<Screen, 2> play_the_comeback(duel::Conditions from_one, duel::Conditions from_two) {
+  std::array screens = {Screen{duel::comeback[0]}, Screen{duel::comeback[1]}};
+  duel::Link links[] = {{from_one, 1}, {from_two, 2}};
+  std::binary_semaphore turns[] = {std::binary_semaphore(1), std::binary_semaphore(0)};
+  const auto play_side = [&](int side) {
+    screen = &screens[side];
+    Socket socket = {links[1 - side], links[side], turns[side], turns[1 - side]};
+    play(socket, 7, static_cast<rollback::Player>(side));
+  };
+
+  std::thread two(play_side, 1);
+  play_side(0);
+  two.join();
+
+  for (const Screen &seen : screens) {
+    CHECK(seen.announced == duel::fight_with_no_lag(duel::comeback).back());
+    CHECK(seen.draws == ticks && seen.strays == 0);
+  }
+  return screens;
+}
+
+void a_win_on_a_wrong_guess_is_never_announced() {
+  for (int delay = 1; delay <= 7; delay++) {
+    const auto screens = play_the_comeback({.delay = delay}, {.delay = delay});
+    CHECK(screens[0].waits == 0 && screens[1].waits == 0);
+    if (delay >= 5) CHECK(screens[0].endings_undone > 0);
+  }
+}
+
+// If it's one way and at the end, one side knows the result first, and has to go on sending.
+void an_outage_is_shown_and_waited_out() {
+  const duel::Conditions up = {.delay = 3, .jitter = 3, .percent_lost = 20};
+  for (int from = 0; from < 200; from += 4) {
+    duel::Conditions down = up;
+    down.outage_from = from;
+    down.outage_to = from + 60;
+    play_the_comeback(down, up);
+    play_the_comeback(up, down);
+    const auto screens = play_the_comeback(down, down);
+    if (from < 100) CHECK(screens[0].waits > 40 && screens[1].waits > 40);
+  }
+}
+
+}  // namespace
+
+int main() {
+  a_win_on_a_wrong_guess_is_never_announced();
+  an_outage_is_shown_and_waited_out();
+  std::puts("readme_test: passed");
+}
