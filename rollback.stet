@@ -128,6 +128,9 @@ export fn Session.advance(edit self, buttons: Buttons) -> Progress {
   // However late a packet is, it can't make a tick take longer than the engine allowed for.
   claim Engine.step.calls.size <= start.max_rollback + 1
 
+  // There's a snapshot for each frame that it played on a guess, and no other.
+  claim Engine.save.calls.size == min(Engine.step.calls.size, @frame() - @confirmed_frames())
+
   // **Final is final.**
   claim before Engine.step(frame, _, _) { frame >= old @confirmed_frames() }
 
@@ -159,6 +162,9 @@ export fn Session.settle(edit self) -> Size {
   claim before Engine.step(frame, _, _) { not start.guessed_right_before(frame + 1) }
   claim start.guessed_right_before(@frame() - result)
   claim Engine.step.calls.size == result and result <= start.max_rollback
+
+  // There's a snapshot for each frame that it played on a guess, and no other.
+  claim Engine.save.calls.size == min(result, @frame() - @confirmed_frames())
 
   // **Final is final.**
   claim before Engine.step(frame, _, _) { frame >= old @confirmed_frames() }
@@ -203,6 +209,9 @@ export fn Session.receive(edit self, datagram: [u8]) fails BadPacket {
     some(sent) if sent.sender == @timeline.player => fails :wrong_player
     some(sent) => if (old self).could_be_sent(sent) { succeeds } else { fails :impossible }
   }
+
+  // A late or repeated packet's lead is out of date, so it has no say in easing.
+  claim if @timeline.remote.size == old @timeline.remote.size { identical(@pacer, old @pacer) }
 
   claim terminates
   claim never panics except [InputLog.push]  // Its count could overflow, after 2^56 frames.

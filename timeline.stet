@@ -98,6 +98,7 @@ pub fn Timeline.settle(edit self) -> Size {
   claim before Engine.step(frame, _, _) { not start.guessed_right_before(frame + 1) }
   claim Engine.step.calls.size == result and result <= @max_rollback
   claim start.guessed_right_before(@fight.frame - result)
+  claim Engine.save.calls.size == min(result, @fight.frame - @confirmed)
 
   // **Final is final.**
   claim before Engine.step(frame, _, _) { frame >= old @confirmed }
