@@ -226,13 +226,16 @@ data Conditions {
   // Player two starts this many ticks late, and then misses one tick in every `slow_every`.
   late_start: Int = 0,
   slow_every: Int? = none,
+  // Each player's `max_rollback`.
+  limits: [MaxRollback; 2] = [30, 30],
 }
 
 // `gap` is how many frames player one ended in front, and the rest count each player's waits.
 data Pace { gap: Int, easings: [Int; 2], stalls: [Int; 2] }
 
 fn pace_under(conditions: Conditions, ticks: Int, seed: Int = 1) -> Pace {
-  var rng = random.new(seed), sides = [side(:one, 30), side(:two, 30)]
+  var rng = random.new(seed)
+  var sides = [side(:one, conditions.limits[0]), side(:two, conditions.limits[1])]
   var in_flight = List<(Int, Int, List<u8>)>(), easings = [0, 0], stalls = [0, 0]
   for tick in 0..ticks {
     for at in 0..2 {
@@ -297,4 +300,10 @@ test "a gap of one frame is left alone, and a gap of two is eased to one" {
     == Pace { gap: 1, easings: [0, 0], stalls: [0, 0] }
   expect pace_under(Conditions { delay, late_start: 2 }, 300)
     == Pace { gap: 1, easings: [1, 0], stalls: [0, 0] }
+}
+
+test "a side isn't eased for lag that the other has no room to take over" {
+  // The round trip is 28 frames. Player one can hide 8 of them, and player two the other 20.
+  pace = pace_under(Conditions { delay: 14, limits: [8, 30] }, 600)
+  expect pace == Pace { gap: -6, easings: [0, 0], stalls: [6, 0] }
 }
