@@ -228,6 +228,8 @@ data Conditions {
   slow_every: Int? = none,
   // Each player's `max_rollback`.
   limits: [MaxRollback; 2] = [30, 30],
+  // Waits in the first this many ticks aren't counted.
+  warm_up: Int = 0,
 }
 
 // `gap` is how many frames player one ended in front, and the rest count each player's waits.
@@ -238,6 +240,11 @@ fn pace_under(conditions: Conditions, ticks: Int, seed: Int = 1) -> Pace {
   var sides = [side(:one, conditions.limits[0]), side(:two, conditions.limits[1])]
   var in_flight = List<(Int, Int, List<u8>)>(), easings = [0, 0], stalls = [0, 0]
   for tick in 0..ticks {
+    if tick == conditions.warm_up {
+      easings = [0, 0]
+      stalls = [0, 0]
+    }
+
     for at in 0..2 {
       is_slow_tick = conditions.slow_every is some(period) and tick % period == 0
       if at == 1 and (tick < conditions.late_start or is_slow_tick) { continue }
@@ -306,4 +313,21 @@ test "a side isn't eased for lag that the other has no room to take over" {
   // The round trip is 28 frames. Player one can hide 8 of them, and player two the other 20.
   pace = pace_under(Conditions { delay: 14, limits: [8, 30] }, 600)
   expect pace == Pace { gap: -6, easings: [0, 0], stalls: [6, 0] }
+}
+
+type Ticks = Int where 1 <= it <= 20
+
+test "on a steady link easing ends, and leaves nobody waiting who needn't" (
+  limits: [MaxRollback; 2],
+  delay: Ticks,
+  late_start: Ticks,
+) {
+  pace = pace_under(Conditions { delay, limits, late_start, warm_up: 300 }, 400)
+  expect pace.easings == [0, 0]
+
+  // Between them, the two sides have to guess a round trip's worth of frames.
+  if limits[0] + limits[1] >= 2 * delay { expect pace.stalls == [0, 0] }
+
+  // Nor does easing give up early, if both have room to spare.
+  if min(limits[0], limits[1]) >= delay + 2 { expect pace.gap.abs() <= 1 }
 }
