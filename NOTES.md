@@ -22,4 +22,5 @@
 - `receive` never calls the engine. However many packets arrive, the next `advance` or `settle` rewinds at most once.
 - A snapshot is only taken before a frame that's played on a guess.
 - A side eases off when it has been about a frame and a half in front for a while. A gap of one frame is left alone.
+- Easing shares the lag out evenly, as far as the two `max_rollback`s allow. If one is too small for its half, the other side stays in front and guesses the rest.
 - A session can't rejoin a match. If either side starts again, both need new sessions with a new `match_id`.

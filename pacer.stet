@@ -2,8 +2,11 @@
 //
 // Lag makes each side seem to lead the other by the same amount. So half of the difference between
 // the two leads is how far one is really in front, and no clock is needed.
+//
+// A pause hands one frame of this side's lead to the other. That side can't take more than its own
+// `max_rollback`, and would only have to wait too. So any lead beyond that isn't counted.
 
-import ./timeline { max_lead }
+import ./timeline { MaxRollback, max_lead }
 
 // The fewest frames that are played between two pauses, so that the slowing is hard to notice.
 pub const pause_spacing = 10
@@ -21,24 +24,29 @@ pub type Lead = Int where -max_lead <= it <= max_lead
 type Estimate = Int where -max_lead * frame_parts <= it <= max_lead * frame_parts
 type Countdown = Int where 0 <= it <= pause_spacing
 
+// Where the other side stood when it sent a packet.
+type Report { lead: Lead, max_rollback: MaxRollback }
+
 pub type Pacer {
   in_front_by: Estimate = 0,
   // What the other side has reported since the last frame. Old news would skew the estimate.
-  remote_lead: Lead? = none,
+  report: Report? = none,
   // How many frames have to be played before the next pause.
   pub readonly countdown: Countdown = pause_spacing,
 }
 
 pub fn Pacer.new() -> Pacer { Pacer {} }
 
-// Notes the lead that the other side had when it sent its newest packet.
-pub fn Pacer.hear(edit self, remote_lead: Lead) { @remote_lead = remote_lead }
+// Notes the lead that the other side had when it sent its newest packet, and the most that it may.
+pub fn Pacer.hear(edit self, lead: Lead, max_rollback: MaxRollback) {
+  @report = Report { lead, max_rollback }
+}
 
 // Notes that a frame was played, which left this side with `local_lead`.
 pub fn Pacer.count_frame(edit self, local_lead: Lead) {
   if @countdown > 0 { @countdown -= 1 }
-  remote_lead = @remote_lead.take() else return
-  measured = (local_lead - remote_lead) * frame_parts / 2
+  remote = @report.take() else return
+  measured = (min(local_lead, remote.max_rollback) - remote.lead) * frame_parts / 2
   @in_front_by += (measured - @in_front_by) / smoothing
 }
 

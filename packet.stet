@@ -3,11 +3,13 @@
 
 import bytes { Bytes }
 import ./input_log { Buttons }
-import ./timeline { Player }
+import ./timeline { MaxRollback, Player }
 
 pub data Packet {
   match_id: u64,
   sender: Player,
+  // The sender's own limit, so that easing doesn't push it past that.
+  max_rollback: MaxRollback,
   // How many of the receiver's inputs the sender has.
   received: Size,
   // The sender's inputs, from frame `first` to the last that it has played.

@@ -192,6 +192,7 @@ pub fn Session.outgoing(self) -> Packet {
   Packet {
     match_id: @match_id,
     sender: @timeline.player,
+    max_rollback: @timeline.max_rollback,
     received: @timeline.remote.size,
     first: @delivered,
     inputs: @timeline.local.since(@delivered),
@@ -221,7 +222,7 @@ export fn Session.receive(edit self, datagram: [u8]) fails BadPacket {
 
   // Until the other side has heard from this one, its lead doesn't include the whole lag.
   is_newest = incoming.frame() > @timeline.remote.size
-  if is_newest and incoming.received > 0 { @pacer.hear(incoming.lead()) }
+  if is_newest and incoming.received > 0 { @pacer.hear(incoming.lead(), incoming.max_rollback) }
 
   @timeline.learn(incoming.first, incoming.inputs)
   @delivered = max(@delivered, incoming.received)

@@ -112,8 +112,13 @@ test "the longest backlog fits in a packet, and is played in full" {
   expect bo.engine.played == ann.engine.played
 
   far = 1 << 55
-  inputs = ann.session.outgoing().inputs
-  largest = Packet { match_id: u64.max_value(), sender: :two, received: far, first: far, inputs }
+  largest = Packet {
+    ..ann.session.outgoing(),
+    match_id: u64.max_value(),
+    received: far,
+    first: far,
+  }
+
   expect largest.encode().size <= max_packet_size
 }
 
