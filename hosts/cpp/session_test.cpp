@@ -9,6 +9,7 @@
 #include <utility>
 
 #include "check.hpp"
+#include "fiber.hpp"
 #include "rollback.hpp"
 
 using namespace rollback;
@@ -171,6 +172,28 @@ void matches_on_different_threads_keep_apart() {
   }
 }
 
+void a_step_may_yield_to_another_match() {
+  Pair first, second;
+  for (int frame = 0; frame < 2; frame++) {
+    first.play(1, 2);
+    second.play(8, 9);
+  }
+  first.trade();
+  second.trade();
+
+  // Both are in the middle of a replay at once.
+  Fiber one([&] { first.ann.settle(); }), other([&] { second.ann.settle(); });
+  first.ann_game.on_step = [&] { one.yield(); };
+  second.ann_game.on_step = [&] { other.yield(); };
+  while (!one.is_done()) {
+    one.resume();
+    other.resume();
+  }
+
+  CHECK(first.ann_game.played == (Bytes{1, 2, 1, 2}));
+  CHECK(second.ann_game.played == (Bytes{8, 9, 8, 9}));
+}
+
 }  // namespace
 
 int main() {
@@ -182,5 +205,6 @@ int main() {
   a_game_may_drive_another_session();
   a_game_that_calls_its_own_session_aborts();
   matches_on_different_threads_keep_apart();
+  a_step_may_yield_to_another_match();
   std::puts("session_test: passed");
 }
