@@ -3,7 +3,9 @@
 #include <unistd.h>
 
 #include <csignal>
+#include <deque>
 #include <functional>
+#include <random>
 #include <stdexcept>
 #include <thread>
 #include <utility>
@@ -21,16 +23,18 @@ namespace {
 struct Tape : Game {
   Bytes played;
   int restores = 0;
-  std::function<void()> on_step = [] {};
+  std::function<void()> on_save = [] {}, on_restore = [] {}, on_step = [] {};
 
   void save(Bytes &snapshot) noexcept override {
     CHECK(snapshot.empty());
     snapshot = played;
+    on_save();
   }
 
   void restore(std::span<const std::uint8_t> snapshot) noexcept override {
     played.assign(snapshot.begin(), snapshot.end());
     restores++;
+    on_restore();
   }
 
   void step(std::int64_t frame, Inputs inputs, bool) noexcept override {
@@ -194,6 +198,56 @@ void a_step_may_yield_to_another_match() {
   CHECK(second.ann_game.played == (Bytes{8, 9, 8, 9}));
 }
 
+// A whole match on one fiber, which yields from half of its games' callbacks.
+struct Job {
+  Pair pair;
+  Bytes expected;
+  std::mt19937 random;
+  Fiber fiber{[this] { run(); }};
+
+  explicit Job(unsigned seed) : random(seed) {
+    for (Tape *game : {&pair.ann_game, &pair.bo_game}) {
+      game->on_save = game->on_restore = game->on_step = [this] {
+        if (random() % 2) fiber.yield();
+      };
+    }
+  }
+
+  void run() {
+    for (int frame = 1; frame <= 12; frame++) {
+      const std::uint8_t one = random(), two = random();
+      pair.play(one, two);
+      expected.insert(expected.end(), {one, two});
+      if (frame % 3 == 0) pair.trade();
+    }
+
+    pair.ann.settle();
+    pair.bo.settle();
+  }
+};
+
+void each_game_gets_its_own_fight_however_fibers_are_scheduled() {
+  std::mt19937 random(1);
+  for (int round = 0; round < 60; round++) {
+    std::deque<Job> jobs;
+    for (int count = 0; count <= round % 3; count++) jobs.emplace_back(random());
+
+    while (!jobs.empty()) {
+      Job &job = jobs[random() % jobs.size()];
+      if (!job.fiber.is_done()) {
+        if (random() % 4) job.fiber.resume();
+        else std::thread([&] { job.fiber.resume(); }).join();
+      }
+
+      if (const Job &oldest = jobs.front(); oldest.fiber.is_done()) {
+        CHECK(oldest.pair.ann_game.played == oldest.expected);
+        CHECK(oldest.pair.bo_game.played == oldest.expected);
+        jobs.pop_front();
+      }
+    }
+  }
+}
+
 }  // namespace
 
 int main() {
@@ -205,6 +259,7 @@ int main() {
   a_game_may_drive_another_session();
   a_game_that_calls_its_own_session_aborts();
   matches_on_different_threads_keep_apart();
+  each_game_gets_its_own_fight_however_fibers_are_scheduled();
   a_step_may_yield_to_another_match();
   std::puts("session_test: passed");
 }
