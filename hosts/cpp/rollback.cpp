@@ -3,7 +3,6 @@
 #include <cstdio>
 #include <cstdlib>
 #include <stdexcept>
-#include <utility>
 
 #include "rollback.h"
 
@@ -16,37 +15,53 @@ struct Callee {
   bool is_in_call = false;
 };
 
-// The library calls back through plain functions, which find their game here.
+// The library calls back through plain functions, which find their game here. It's only good until
+// the game's code runs, since that may drive another session, or yield its fiber and be resumed on
+// another thread. So it's set each time that control passes to the library.
 thread_local Callee *current;
 
-// Sends the library's callbacks to one game, for as long as it lives.
+// If this were inlined, the compiler could reuse the variable's address from the earlier thread.
+[[gnu::noinline]] void make_current(Callee &callee) { current = &callee; }
+
+// A call into the library that may call the game.
 class Call {
  public:
-  explicit Call(Callee &callee) : outer_(std::exchange(current, &callee)) {
-    callee.is_in_call = true;
+  explicit Call(Callee &callee) : callee_(callee) {
+    callee_.is_in_call = true;
+    make_current(callee_);
   }
 
-  ~Call() { std::exchange(current, outer_)->is_in_call = false; }
+  ~Call() { callee_.is_in_call = false; }
 
  private:
-  Callee *outer_;
+  Callee &callee_;
+};
+
+// A call from the library to the game.
+struct Callback {
+  Callee &callee = *current;
+
+  ~Callback() { make_current(callee); }
 };
 
 }  // namespace
 
 rollback_U8List rollback_Engine_save() {
-  std::vector<std::uint8_t> &snapshot = current->snapshot;
+  const Callback callback;
+  std::vector<std::uint8_t> &snapshot = callback.callee.snapshot;
   snapshot.clear();
-  current->game.save(snapshot);
+  callback.callee.game.save(snapshot);
   return {snapshot.data(), snapshot.size(), 0};  // With a capacity of 0, the library copies it.
 }
 
 void rollback_Engine_restore(rollback_Bytes snapshot) {
-  current->game.restore({snapshot.data, snapshot.size});
+  const Callback callback;
+  callback.callee.game.restore({snapshot.data, snapshot.size});
 }
 
 void rollback_Engine_step(std::int64_t frame, const rollback_Inputs *inputs, bool is_replay) {
-  current->game.step(frame, {inputs->one, inputs->two}, is_replay);
+  const Callback callback;
+  callback.callee.game.step(frame, {inputs->one, inputs->two}, is_replay);
 }
 
 namespace rollback {

@@ -34,7 +34,8 @@ enum class BadPacket {
 inline constexpr std::size_t max_packet_size = 1200;
 
 // Your engine. Its state must depend only on the inputs that it has been stepped with, in the same
-// way on both machines. These methods mustn't call the Session that's calling them.
+// way on both machines. These methods mustn't call the Session that's calling them. They may yield
+// their fiber, and be resumed on any thread.
 class Game {
  public:
   virtual ~Game() = default;
