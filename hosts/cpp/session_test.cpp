@@ -99,10 +99,10 @@ void every_bit_of_a_match_id_counts() {
   }
 }
 
-bool is_accepted(int max_rollback) {
+bool is_accepted(int max_rollback, Player player = Player::one) {
   Tape game;
   try {
-    Session session({.match_id = 1, .player = Player::one, .max_rollback = max_rollback}, game);
+    Session session({.match_id = 1, .player = player, .max_rollback = max_rollback}, game);
     return true;
   } catch (const std::invalid_argument &) {
     return false;
@@ -111,6 +111,7 @@ bool is_accepted(int max_rollback) {
 
 void a_bad_config_throws() {
   CHECK(!is_accepted(0) && is_accepted(1) && is_accepted(120) && !is_accepted(121));
+  CHECK(!is_accepted(8, static_cast<Player>(2)));
 }
 
 void a_game_may_drive_another_session() {
