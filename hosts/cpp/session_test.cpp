@@ -2,6 +2,7 @@
 #include <sys/wait.h>
 #include <unistd.h>
 
+#include <climits>
 #include <csignal>
 #include <deque>
 #include <functional>
@@ -112,6 +113,17 @@ bool is_accepted(int max_rollback, Player player = Player::one) {
 void a_bad_config_throws() {
   CHECK(!is_accepted(0) && is_accepted(1) && is_accepted(120) && !is_accepted(121));
   CHECK(!is_accepted(8, static_cast<Player>(2)));
+}
+
+// The library's own types are narrower than an int, and it aborts on a value that isn't of them.
+void a_config_is_accepted_exactly_when_it_is_valid() {
+  std::vector<int> numbers = {INT_MIN, 1 << 16, INT_MAX};
+  for (int number = -260; number <= 260; number++) numbers.push_back(number);
+
+  for (const int number : numbers) {
+    CHECK(is_accepted(number) == (1 <= number && number <= 120));
+    CHECK(is_accepted(8, static_cast<Player>(number)) == (number == 0 || number == 1));
+  }
 }
 
 void a_game_may_drive_another_session() {
@@ -256,6 +268,7 @@ int main() {
   a_silent_peer_means_waiting();
   strays_are_refused();
   every_bit_of_a_match_id_counts();
+  a_config_is_accepted_exactly_when_it_is_valid();
   a_bad_config_throws();
   a_game_may_drive_another_session();
   a_game_that_calls_its_own_session_aborts();
