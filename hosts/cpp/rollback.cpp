@@ -89,6 +89,10 @@ Session::Inner &Session::inner() const {
 }
 
 Session::Session(Config config, Game &game) : inner_(new Inner{{game}}) {
+  if (config.player != Player::one && config.player != Player::two) {
+    throw std::invalid_argument("rollback: player has to be Player::one or Player::two");
+  }
+
   if (config.max_rollback < 1 || config.max_rollback > rollback_max_lead) {
     throw std::invalid_argument("rollback: max_rollback has to be from 1 to 120");
   }

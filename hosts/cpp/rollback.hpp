@@ -63,7 +63,7 @@ struct Config {
 class Session {
  public:
   // The game has to be at frame 0, and to outlive the session. Throws std::invalid_argument if
-  // `max_rollback` is out of range.
+  // `player` or `max_rollback` is out of range.
   Session(Config config, Game &game);
   ~Session();
   Session(const Session &) = delete;
