@@ -336,3 +336,15 @@ test "on a steady link easing ends, and leaves nobody waiting who needn't" (
   // Nor does easing give up early, if both have room to spare.
   if min(limits[0], limits[1]) >= delay + 2 { expect pace.gap.abs() <= 1 }
 }
+
+test "silence isn't mistaken for being in front" {
+  var ann = side(:one, 60), bo = side(:two, 60)
+  for _ in 0..20 {
+    expect ann.advance(0) == :advanced and bo.advance(0) == :advanced
+    ann.hear(bo)
+    bo.hear(ann)
+  }
+
+  for _ in 0..60 { expect ann.advance(0) == :advanced }
+  expect ann.advance(0) == :too_far_ahead
+}
