@@ -6,7 +6,7 @@ import ./recorder { Recorder }
 data Side { session: Session, engine: Recorder = Recorder {}, pressed: List<Buttons> = [] }
 
 fn side(player: Player, max_rollback: MaxRollback = 8) -> Side {
-  Side { session: Session.new(Config { match_id: 77, player, max_rollback }) }
+  Side { session: Session.new(Config { match_id: 7, player, max_rollback }) }
 }
 
 fn Side.advance(edit self, buttons: Buttons) -> Progress {
@@ -77,7 +77,7 @@ test "strays are refused, each for its reason" {
   whole = good.encode()
 
   expect ann.session.receive(whole[..each(0..whole.size)]) fails :malformed
-  expect ann.session.receive(Packet { ..good, match_id: 78 }.encode()) fails :wrong_match
+  expect ann.session.receive(Packet { ..good, match_id: 8 }.encode()) fails :wrong_match
   expect ann.session.receive(ann.session.packet()) fails :wrong_player
   expect ann.session.receive(Packet { ..good, received: 2 }.encode()) fails :impossible
   expect ann.session.receive(Packet { ..good, first: 1 }.encode()) fails :impossible
@@ -120,6 +120,36 @@ test "the longest backlog fits in a packet, and is played in full" {
   }
 
   expect largest.encode().size <= max_packet_size
+}
+
+// ## Damage
+
+// Each side has played four frames, and no packet has been delivered.
+fn opening() -> (Side, Side) {
+  var ann = side(:one), bo = side(:two)
+  for _ in 0..4 {
+    expect ann.advance(1) == :advanced and bo.advance(2) == :advanced
+  }
+
+  (ann, bo)
+}
+
+fn expect_each_flip_refused(edit session: Session, datagram: [u8]) {
+  for bit in 0..datagram.size * 8 {
+    var damaged = copy datagram
+    damaged[bit / 8] ^= u8(1) << (bit % 8)
+    expect session.receive(damaged) fails :malformed
+  }
+}
+
+test "a packet with any one bit flipped is refused, and the true one is still accepted" {
+  var (ann, bo) = opening()
+  datagram = bo.session.packet()
+  expect_each_flip_refused(edit ann.session, datagram)
+  expect ann.settle() == 0 and ann.session.confirmed_frames() == 0
+
+  ann.session.receive(datagram)
+  expect ann.settle() == 4 and ann.session.confirmed_frames() == 4
 }
 
 // ## Any order of events
