@@ -159,3 +159,13 @@ pub fn hear_another_match(edit session: Session, stranger: Session) {
 
   session.receive(stranger.packet())
 }
+
+// **Damage is only loss.** Whatever a session sends, it's refused if any one byte is changed.
+pub fn hear_damaged(edit session: Session, sender: Session, at: Size, byte: u8) {
+  require at < sender.packet().size and sender.packet()[at] != byte
+  claim fails :malformed and identical(session, old session)
+
+  var datagram = sender.packet()
+  datagram[at] = byte
+  session.receive(datagram)
+}

@@ -152,6 +152,42 @@ test "a packet with any one bit flipped is refused, and the true one is still ac
   expect ann.settle() == 4 and ann.session.confirmed_frames() == 4
 }
 
+// The numbers are places in a packet, which wrap around.
+type Damage = change(u16, u8) | insert(u16, u8) | remove(u16) | cut(u16) | swap(u16, u16)
+
+fn Damage.apply(self, edit datagram: List<u8>) {
+  size = datagram.size
+  if size == 0 { return }
+  match self {
+    :change(at, byte) => datagram[at % size] = byte
+    :insert(at, byte) => datagram.insert(at % (size + 1), byte)
+    :remove(at) => _ = datagram.remove(at % size)
+    :cut(at) => datagram.truncate(at % size)
+    :swap(at, other) => datagram.swap(at % size, other % size)
+  }
+}
+
+test "any damage to a packet is no worse than losing it" (
+  presses: List<Buttons>,
+  damages: List<Damage>,
+) {
+  var (ann, bo) = opening()
+  bo.hear(ann)
+  for buttons in presses { _ = bo.advance(buttons) }
+
+  sent = bo.session.packet()
+  var arrived = copy sent
+  for damage in damages {
+    damage.apply(edit arrived)
+    if arrived != sent { expect ann.session.receive(arrived) fails :malformed }
+  }
+
+  ann.hear(bo)
+  while ann.session.frame() < bo.session.frame() { _ = ann.advance(0) }
+  _ = ann.settle()
+  expect ann.engine.played.map(inputs => inputs.1) == bo.pressed
+}
+
 // ## Any order of events
 
 // A packet that's never delivered was dropped, and one that's delivered twice was repeated.
