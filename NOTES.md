@@ -5,9 +5,8 @@
 - SPEC.md doesn't say who decides that the fight is over. The engine does, since it has the rules, and the library tells it which frames are final.
 - "As it would with no lag" is taken to mean the same buttons on the same frames. So there's no input delay, and buttons that are offered on a tick that waits belong to no frame.
 - SPEC.md doesn't say how far ahead is too far. The engine chooses, up to 120 frames, which keeps a packet within one datagram.
-- Should a packet have a checksum? SPEC.md's link never damages one, so there's none. But one flipped bit can make the two fights differ, or leave both sides waiting for ever.
 - Should a side that restarts under the same `match_id` be detected? It isn't, and early in a match the two fights can then differ. A random number for each session, sent in its packets, would catch it.
-- Should the two sides compare their states? They don't, so nothing reports either of those cases, or an engine that isn't deterministic.
+- Should the two sides compare their states? They don't, so nothing reports that case, or an engine that isn't deterministic.
 
 ## Rules that must always hold
 1. **One fight.** Once all inputs are in, both of us have seen the same fight, and it's the one that we'd have had with no lag.
@@ -18,6 +17,7 @@
 6. **No freeze.** While packets get through, we're never both left waiting for each other.
 7. **Strays are harmless.** Bytes that aren't a packet, or a packet from another match, change nothing and crash nothing.
 8. **Each sound once.** My game is told of each frame as new exactly once, and as a replay every time after that. So no frame's sounds play twice, though one that only a replay brings isn't played.
+9. **Damage is only loss.** A packet that was damaged on the way is refused as `malformed`, wherever the damage is, and so is no worse than a lost one. One flipped bit is always caught, and other accidents all but about once in four billion times.
 
 ## Other rules
 - Until the other player's first input arrives, the guess is that no button is held.

@@ -1,7 +1,10 @@
 // What the two sides send each other. A packet carries every input that hasn't been acknowledged,
 // so any one that arrives makes up for all those lost before it, and none has to be sent again.
+//
+// A datagram is a packet's bytes and then their CRC-32, so that a damaged one is as good as lost.
 
 import bytes { Bytes }
+import crc
 import ./input_log { Buttons }
 import ./timeline { MaxRollback, Player }
 
@@ -19,13 +22,55 @@ pub data Packet {
 
 pub Packet is Bytes
 
-pub fn Packet.encode(self) -> List<u8> {
-  claim bytes.spells(result, self)
+const checksum_size = 4
 
-  bytes.encode(self)
+// Whether a datagram ends with the checksum of all its other bytes.
+spec fn is_intact(datagram: [u8]) -> Bool {
+  end = datagram.size - checksum_size
+  end >= 0 and datagram.le32(end) == crc.crc32_of(0, datagram[..end])
 }
 
-pub fn decode(datagram: [u8]) -> Packet? { bytes.try_decode<Packet>(datagram) }
+// A change to any one byte shows, whether it's in the packet or in the checksum.
+pub proof fn a_changed_byte_shows(datagram: [u8], at: Size, byte: u8) {
+  require is_intact(datagram), at < datagram.size, byte != datagram[at]
+  claim not is_intact(datagram.with_item_at(at, byte))
+
+  end = datagram.size - checksum_size
+  damaged = datagram.with_item_at(at, byte)
+  if at < end {
+    prove damaged[..end] == datagram[..end].with_item_at(at, byte)
+    crc.crc32_shows_change(0, datagram[..end], at, byte)
+  } else {
+    prove damaged[..end] == datagram[..end]
+    prove damaged.le32(end) != datagram.le32(end)
+  }
+}
+
+// Whether a datagram is this packet, undamaged.
+pub spec fn spells(datagram: [u8], sent: Packet) -> Bool {
+  is_intact(datagram) and bytes.spells(datagram[..datagram.size - checksum_size], sent)
+}
+
+pub fn Packet.encode(self) -> List<u8> {
+  claim spells(result, self)
+
+  var datagram = bytes.encode(self)
+  datagram.put_le32(crc.crc32(0, datagram))
+  datagram
+}
+
+pub fn decode(datagram: [u8]) -> Packet? {
+  claim if is_intact(datagram) {
+    result == bytes.try_decode<Packet>(datagram[..datagram.size - checksum_size])
+  } else {
+    result is none
+  }
+
+  end = datagram.size - checksum_size
+  checksum = try datagram.le32(end)
+  if checksum != crc.crc32(0, datagram[..end]) { return none }
+  bytes.try_decode<Packet>(datagram[..end])
+}
 
 // How many frames the sender had played.
 pub fn Packet.frame(self) -> Int { @first + @inputs.size }

@@ -2,7 +2,6 @@
 // link that may deliver any packet that was ever sent, at any time, as often as it likes or never.
 // None of this is in the built library.
 
-import bytes
 import ./input_log { Buttons }
 import ./packet { Packet }
 import ./rollback { Config, Session }
@@ -29,7 +28,7 @@ spec fn is_heard_truly(speaker: Side, listener: Session) -> Bool {
   speaker.session.delivered <= heard(listener).size <= pressed(speaker.session).size
     and heard(listener) == pressed(speaker.session)[..heard(listener).size]
     and every sent in speaker.sent {
-      bytes.spells(sent.datagram, sent.packet)
+      packet.spells(sent.datagram, sent.packet)
         and is_from(sent.packet, speaker.session)
         and sent.packet.first + sent.packet.inputs.size == sent.played
         and sent.packet.received == sent.heard
@@ -166,6 +165,7 @@ pub fn hear_damaged(edit session: Session, sender: Session, at: Size, byte: u8) 
   claim fails :malformed and identical(session, old session)
 
   var datagram = sender.packet()
+  proof packet.a_changed_byte_shows(datagram, at, byte)
   datagram[at] = byte
   session.receive(datagram)
 }

@@ -4,7 +4,6 @@
 
 must only panic explicitly
 
-import bytes
 import ./fight { Engine, Fight }
 import ./input_log { Buttons, InputLog }
 import ./pacer { Pacer, pause_spacing }
@@ -39,7 +38,7 @@ pub type Progress =
 
 // Why a packet was refused.
 pub type BadPacket =
-  // The bytes aren't a packet.
+  // The bytes aren't a packet, or were damaged on the way.
   | malformed
   // It has another match's id.
   | wrong_match
@@ -204,7 +203,7 @@ pub fn Session.outgoing(self) -> Packet {
 export fn Session.receive(edit self, datagram: [u8]) fails BadPacket {
   // **Strays are harmless.**
   claim if fails { identical(self, old self) }
-  claim match bytes.try_decode<Packet>(datagram) {
+  claim match packet.decode(datagram) {
     none => fails :malformed
     some(sent) if sent.match_id != @match_id => fails :wrong_match
     some(sent) if sent.sender == @timeline.player => fails :wrong_player

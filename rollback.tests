@@ -152,6 +152,19 @@ test "a packet with any one bit flipped is refused, and the true one is still ac
   expect ann.settle() == 4 and ann.session.confirmed_frames() == 4
 }
 
+test "so is the longest packet, which still fits" {
+  var ann = side(:one, max_lead), bo = side(:two, max_lead)
+  while ann.advance(0) is :advanced {}
+  bo.hear(ann)
+  while bo.advance(0xffff_ffff) is not :too_far_ahead {}
+  expect bo.session.outgoing().inputs == List.filled(240, u32(0xffff_ffff))
+
+  datagram = bo.session.packet()
+  expect datagram.size <= 1200
+  expect_each_flip_refused(edit ann.session, datagram)
+  expect ann.session.receive(datagram) succeeds
+}
+
 // The numbers are places in a packet, which wrap around.
 type Damage = change(u16, u8) | insert(u16, u8) | remove(u16) | cut(u16) | swap(u16, u16)
 

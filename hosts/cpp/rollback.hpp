@@ -25,7 +25,7 @@ enum class Progress {
 };
 
 enum class BadPacket {
-  malformed,     // The bytes aren't a packet.
+  malformed,     // The bytes aren't a packet, or were damaged on the way.
   wrong_match,   // It has another match's id.
   wrong_player,  // It's an echo, or both sides think that they're the same player.
   impossible,    // Its frame numbers can't have come from this match's other session.
