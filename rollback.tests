@@ -1,3 +1,5 @@
+import bytes
+import crc
 import random
 import ./input_log
 import ./recorder { Recorder }
@@ -163,6 +165,18 @@ test "so is the longest packet, which still fits" {
   expect datagram.size <= 1200
   expect_each_flip_refused(edit ann.session, datagram)
   expect ann.session.receive(datagram) succeeds
+}
+
+test "part of a packet is refused even with a right checksum" {
+  var (ann, bo) = opening()
+  whole = bytes.encode(bo.session.outgoing())
+  size = each(0..=whole.size)
+  datagram = whole[..size] + crc.crc32(0, whole[..size]).le_bytes()
+  if size < whole.size {
+    expect ann.session.receive(datagram) fails :malformed
+  } else {
+    expect ann.session.receive(datagram) succeeds
+  }
 }
 
 // The numbers are places in a packet, which wrap around.

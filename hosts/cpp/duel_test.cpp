@@ -64,7 +64,14 @@ struct CheckedMatch : Match<Witness> {
       for (auto &machine : machines) check_progress(machine, truth);
     }
 
-    for (auto &machine : machines) CHECK(machine.game.state == truth.back() && machine.refused == 0);
+    for (int side : {0, 1}) {
+      auto &machine = machines[side];
+      CHECK(machine.game.state == truth.back());
+
+      // Each damaged packet was refused as malformed, and no other was refused for any reason.
+      CHECK(machine.refused[rollback::BadPacket::malformed] == links[1 - side].damaged_arrivals);
+      CHECK(machine.refused.size() == 1);
+    }
   }
 
   static void check_progress(Machine<Witness> &machine, const std::vector<State> &truth) {
@@ -114,6 +121,14 @@ void the_side_that_began_first_eases_off() {
   CHECK(match.machines[0].easings == 4 && match.machines[1].easings == 0);
 }
 
+void a_damaged_packet_is_no_worse_than_a_lost_one() {
+  Setup setup = both_ways({.delay = 4, .jitter = 3, .percent_lost = 20, .percent_damaged = 20});
+  for (setup.seed = 0; setup.seed < 100; setup.seed++) {
+    const CheckedMatch match(setup);
+    for (const Link &link : match.links) CHECK(link.damaged_arrivals.size() >= 10);
+  }
+}
+
 Setup random_setup(unsigned seed) {
   std::mt19937 random(seed);
   const auto below = [&](int limit) { return static_cast<int>(random() % limit); };
@@ -159,6 +174,7 @@ int main() {
   ordinary_lag_never_holds_up_the_game();
   an_outage_is_waited_out();
   the_side_that_began_first_eases_off();
+  a_damaged_packet_is_no_worse_than_a_lost_one();
   random_duels_over_random_links_end_as_with_no_lag();
   std::puts("duel_test: passed");
 }

@@ -107,15 +107,31 @@ void memory_is_bounded_and_given_back() {
   CHECK(heap_in_use() - before <= allowance);
 }
 
+// Makes the last four bytes the CRC-32 of the rest, as a forger could.
+duel::Packet with_right_checksum(duel::Packet datagram) {
+  datagram.resize(datagram.size() - 4);
+  std::uint32_t crc = ~0u;
+  for (const std::uint8_t byte : datagram) {
+    crc ^= byte;
+    for (int bit = 0; bit < 8; bit++) crc = crc >> 1 ^ (crc & 1 ? 0xedb8'8320 : 0);
+  }
+
+  for (int shift = 0; shift < 32; shift += 8) datagram.push_back(~crc >> shift);
+  return datagram;
+}
+
 void the_largest_datagrams_of_junk_are_refused() {
   Ballast game(16);
   Session session({9, Player::one}, game);
+  CHECK(with_right_checksum(session.packet()) == session.packet());
   for (int byte = 0; byte < 256; byte++) {
     // After a record's opening, some of these bytes nest as deeply as there's room for.
     duel::Packet junk(65'535, byte);
-    CHECK(session.receive(junk) == BadPacket::malformed);
-    junk[0] = session.packet()[0];
-    CHECK(session.receive(junk) == BadPacket::malformed);
+    for (const int first : {byte, int(session.packet()[0])}) {
+      junk[0] = first;
+      CHECK(session.receive(junk) == BadPacket::malformed);
+      CHECK(session.receive(with_right_checksum(junk)) == BadPacket::malformed);
+    }
   }
 }
 

@@ -3,6 +3,7 @@
 
 #include <map>
 #include <random>
+#include <set>
 
 #include "duel.hpp"
 
@@ -17,6 +18,7 @@ struct Conditions {
   int percent_lost = 0;
   int percent_repeated = 0;
   int outage_from = 0, outage_to = 0;  // Everything that's sent in this time is lost.
+  int percent_damaged = 0;             // These have one to three bytes changed.
 };
 
 // One direction of the link.
@@ -28,21 +30,40 @@ class Link {
     const bool is_down = conditions_.outage_from <= now && now < conditions_.outage_to;
     if (is_down || below(100) < conditions_.percent_lost) return;
     for (int copies = below(100) < conditions_.percent_repeated ? 2 : 1; copies > 0; copies--) {
-      in_flight_.emplace(now + conditions_.delay + below(conditions_.jitter + 1), packet);
+      const int due = now + conditions_.delay + below(conditions_.jitter + 1);
+      const bool is_damaged =
+          conditions_.percent_damaged > 0 && below(100) < conditions_.percent_damaged;
+      in_flight_.emplace(due, Parcel{is_damaged ? damage(packet) : packet, is_damaged});
     }
   }
 
   std::optional<Packet> arrival(int now) {
     if (in_flight_.empty() || in_flight_.begin()->first > now) return std::nullopt;
-    return std::move(in_flight_.extract(in_flight_.begin()).mapped());
+    Parcel parcel = std::move(in_flight_.extract(in_flight_.begin()).mapped());
+    if (parcel.is_damaged) damaged_arrivals.push_back(parcel.packet);
+    return std::move(parcel.packet);
   }
 
+  std::vector<Packet> damaged_arrivals;
+
  private:
+  struct Parcel {
+    Packet packet;
+    bool is_damaged;
+  };
+
   int below(int limit) { return random_() % limit; }
+
+  Packet damage(Packet packet) {
+    std::set<int> places;  // No place twice, or one change could undo another.
+    for (int count = 1 + below(3); count > 0; count--) places.insert(below(packet.size()));
+    for (const int at : places) packet[at] ^= 1 + below(255);
+    return packet;
+  }
 
   Conditions conditions_;
   std::mt19937 random_;
-  std::multimap<int, Packet> in_flight_;  // By time of arrival.
+  std::multimap<int, Parcel> in_flight_;  // By time of arrival.
 };
 
 // One player's machine. `Game` is Engine, or something that also watches what it's told to do.
@@ -51,7 +72,8 @@ struct Machine {
   Game game;
   rollback::Session session;
   Script script;
-  int stalls = 0, easings = 0, refused = 0;
+  int stalls = 0, easings = 0;
+  std::map<rollback::BadPacket, std::vector<Packet>> refused;
 
   Machine(rollback::Config config, Script moves) : session(config, game), script(std::move(moves)) {}
 
@@ -65,7 +87,7 @@ struct Machine {
 
   void tick(int now, Link &incoming, Link &outgoing) {
     while (const auto packet = incoming.arrival(now)) {
-      if (session.receive(*packet)) refused++;
+      if (const auto reason = session.receive(*packet)) refused[*reason].push_back(*packet);
     }
 
     if (!is_decided()) {
