@@ -215,6 +215,25 @@ test "any damage to a packet is no worse than losing it" (
   expect ann.engine.played.map(inputs => inputs.1) == bo.pressed
 }
 
+// ## Restarts
+
+test "a restarted game isn't taken for the old one" {
+  var (ann, old_bo) = opening()
+  ann.hear(old_bo)
+  _ = ann.settle()
+
+  var bo = side(:two)
+  for _ in 0..200 {
+    _ = ann.advance(1)
+    _ = bo.advance(4)
+    expect ann.hear(bo) fails _
+    expect bo.hear(ann) fails _
+  }
+
+  expect ann.session.frame() == 12 and ann.session.confirmed_frames() == 4
+  expect bo.session.frame() == 8 and bo.session.confirmed_frames() == 0
+}
+
 // ## Any order of events
 
 // A packet that's never delivered was dropped, and one that's delivered twice was repeated.
