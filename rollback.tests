@@ -234,6 +234,50 @@ test "a restarted game isn't taken for the old one" {
   expect bo.session.frame() == 8 and bo.session.confirmed_frames() == 0
 }
 
+// Each run of a game holds its own number as its buttons, so a frame shows whose input it has.
+data Run { side: Side, number: Buttons, first_heard: Buttons? = none }
+
+// A packet, the run that sent it, and the run that its sender had heard from by then.
+data Letter { datagram: List<u8>, from: Buttons, to: Buttons? }
+
+type RunEvent = tick(Player) | deliver(Player, u8) | restart(Player)
+
+fn Run.read(edit self, letter: Letter) {
+  is_from_another = @first_heard is some(number) and number != letter.from
+  is_for_another = letter.to is some(number) and number != @number
+  if is_from_another or is_for_another {
+    expect @side.session.receive(letter.datagram) fails _
+  } else {
+    expect @side.session.receive(letter.datagram) succeeds
+    @first_heard = letter.from
+  }
+}
+
+test "however the games restart, neither mixes the inputs of two runs" (events: List<RunEvent>) {
+  var runs = [Run { side: side(:one), number: 1 }, Run { side: side(:two), number: 2 }]
+  var inboxes: [List<Letter>; 2] = [[], []]
+  for index, event in events {
+    :tick(player) | :deliver(player, _) | :restart(player) = event
+    at = Int(player)
+    edit run = runs[at]
+    match event {
+      :tick(_) => _ = run.side.advance(run.number)
+      :deliver(_, age) => {
+        if inboxes[at].get(inboxes[at].size - 1 - age % 8) is some(letter) { run.read(letter) }
+      }
+      :restart(_) => run = Run { side: side(player), number: u32(3 + index) }
+    }
+
+    datagram = run.side.session.packet()
+    inboxes[1 - at].push(Letter { datagram, from: run.number, to: run.first_heard })
+
+    _ = run.side.settle()
+    confirmed = run.side.engine.played[..run.side.session.confirmed_frames()]
+    theirs = confirmed.map(((one, two)) => if player is :one { two } else { one })
+    expect Set.of(theirs).size <= 1
+  }
+}
+
 // ## Any order of events
 
 // A packet that's never delivered was dropped, and one that's delivered twice was repeated.
