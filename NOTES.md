@@ -1,14 +1,11 @@
 # Notes
 
 ## Open questions
-- SPEC.md doesn't say what a player's input is. It's 32 bits a frame here, which the library only compares.
-- SPEC.md doesn't say who decides that the fight is over. The engine does, since it has the rules, and the library tells it which frames are final.
-- "As it would with no lag" is taken to mean the same buttons on the same frames. So there's no input delay, and buttons that are offered on a tick that waits belong to no frame.
-- SPEC.md doesn't say how far ahead is too far. The engine chooses, up to 120 frames, which keeps a packet within one datagram.
-- Should a side that restarts under the same `match_id` be detected? It isn't, and early in a match the two fights can then differ. A random number for each session, sent in its packets, would catch it.
-- Should the two sides compare their states? They don't, so nothing reports that case, or an engine that isn't deterministic.
+None.
 
 ## Rules that must always hold
+Rules 1, 5 and 6 are about one run of each game. They don't reach across a restart.
+
 1. **One fight.** Once all inputs are in, both of us have seen the same fight, and it's the one that we'd have had with no lag.
 2. **Final is final.** A frame that I was told is confirmed is never played again, so a confirmed win is never taken back.
 3. **No needless rewind.** My game is only rewound when a guess turned out to be wrong, and no further than the first such guess.
@@ -18,12 +15,17 @@
 7. **Strays are harmless.** Bytes that aren't a packet, or a packet from another match, change nothing and crash nothing.
 8. **Each sound once.** My game is told of each frame as new exactly once, and as a replay every time after that. So no frame's sounds play twice, though one that only a replay brings isn't played.
 9. **Damage is only loss.** A packet that was damaged on the way is refused as `malformed`, wherever the damage is, and so is no worse than a lost one. One flipped bit is always caught, and other accidents all but about once in four billion times.
+10. **One run.** My game never mixes the inputs of two different runs of my friend's game. Two runs may be mistaken for each other about once in four billion times.
+11. **No false alarm.** If neither of us restarts, an undamaged packet from my friend is never refused, however late it is.
+12. **One datagram.** No packet is over 1,200 bytes.
 
 ## Other rules
+- A player's input is 32 bits a frame, which the library only compares.
+- The engine decides that the fight is over, since it has the rules. The library tells it which frames are final.
+- "As it would with no lag" means the same buttons on the same frames. So there's no input delay, and buttons that are offered on a tick that waits belong to no frame.
 - Until the other player's first input arrives, the guess is that no button is held.
 - There's no handshake. The side that starts first plays `max_rollback` frames and waits.
 - `receive` never calls the engine. However many packets arrive, the next `advance` or `settle` rewinds at most once.
 - A snapshot is only taken before a frame that's played on a guess.
 - A side eases off when it has been about a frame and a half in front for a while. A gap of one frame is left alone.
 - Easing shares the lag out evenly, as far as the two `max_rollback`s allow. If one is too small for its half, the other side stays in front and guesses the rest.
-- A session can't rejoin a match. If either side starts again, both need new sessions with a new `match_id`.

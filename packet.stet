@@ -8,9 +8,15 @@ import crc
 import ./input_log { Buttons }
 import ./timeline { MaxRollback, Player }
 
+// Drawn at random for each session, to tell one run of a player's game from another.
+pub type SessionId = u32
+
 pub data Packet {
   match_id: u64,
   sender: Player,
+  sender_id: SessionId,
+  // The session that the sender was tied to, if it had accepted a packet by then.
+  receiver_id: SessionId?,
   // The sender's own limit, so that easing doesn't push it past that.
   max_rollback: MaxRollback,
   // How many of the receiver's inputs the sender has.

@@ -25,7 +25,8 @@ spec fn heard(session: Session) -> [Buttons] { session.timeline.remote.all }
 
 // Whether all that the listener has, and all that's on its way, is what the speaker really pressed.
 spec fn is_heard_truly(speaker: Side, listener: Session) -> Bool {
-  speaker.session.delivered <= heard(listener).size <= pressed(speaker.session).size
+  (speaker.session.peer_id else listener.id) == listener.id
+    and speaker.session.delivered <= heard(listener).size <= pressed(speaker.session).size
     and heard(listener) == pressed(speaker.session)[..heard(listener).size]
     and every sent in speaker.sent {
       packet.spells(sent.datagram, sent.packet)
@@ -40,6 +41,8 @@ spec fn is_from(sent: Packet, session: Session) -> Bool {
   end = sent.first + sent.inputs.size
   sent.match_id == session.match_id
     and sent.sender == session.timeline.player
+    and sent.sender_id == session.id
+    and (sent.receiver_id is none or sent.receiver_id == session.peer_id)
     and sent.first <= session.delivered
     and sent.received <= heard(session).size
     and end <= sent.received + max_lead

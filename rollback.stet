@@ -4,10 +4,11 @@
 
 must only panic explicitly
 
+import clock
 import ./fight { Engine, Fight }
 import ./input_log { Buttons, InputLog }
 import ./pacer { Pacer, pause_spacing }
-import ./packet { Packet }
+import ./packet { Packet, SessionId }
 import ./timeline { MaxRollback, Player, Timeline, max_lead }
 
 // Only these two exports reach the engine, and only through Fight, which keeps track of its state.
@@ -44,12 +45,18 @@ pub type BadPacket =
   | wrong_match
   // It's an echo, or both sides think that they're the same player.
   | wrong_player
+  // One of the games has restarted: it's from a session other than the one that this is tied to, or
+  // its sender was tied to a session other than this one.
+  | restarted
   // Its frame numbers can't have come from this match's other session.
   | impossible
 
 // One side of a match.
 pub type Session {
   pub readonly match_id: u64,
+  pub readonly id: SessionId,
+  // The other player's session that this one is tied to, which is the first that it accepted.
+  pub readonly peer_id: SessionId? = none,
   pub readonly timeline: Timeline,
   // How many local inputs the other side is known to have.
   pub readonly delivered: Size = 0,
@@ -64,7 +71,9 @@ pub type Session {
   // Nothing brings a pause for easing forward.
   claim every method { @earliest_pause() >= old @earliest_pause() }
   // What was chosen at the start never changes.
-  claim every method { @config() == old @config() }
+  claim every method { @config() == old @config() and @id == old @id }
+  // A tie is for good.
+  claim every method { old @peer_id is none or @peer_id == old @peer_id }
 
 spec fn Session.config(self) -> Config {
   Config { match_id: @match_id, player: @timeline.player, max_rollback: @timeline.max_rollback }
@@ -75,9 +84,12 @@ spec fn Session.earliest_pause(self) -> Int { @frame() + @pacer.countdown }
 
 // Begins a match. The engine must be at frame 0, in the same state on both sides.
 export fn Session.new(config: Config) -> Session {
-  claim result.config() == config and result.frame() == 0
+  claim result.config() == config and result.frame() == 0 and result.peer_id is none
 
-  Session { match_id: config.match_id, timeline: Timeline.new(config.player, config.max_rollback) }
+  // Random.below would give the same id to two processes that were forked from one.
+  id = u32(clock.random_id(1 << 32))
+  timeline = Timeline.new(config.player, config.max_rollback)
+  Session { match_id: config.match_id, id, timeline }
 }
 
 // Returns the number of frames that have been played.
@@ -191,6 +203,8 @@ pub fn Session.outgoing(self) -> Packet {
   Packet {
     match_id: @match_id,
     sender: @timeline.player,
+    sender_id: @id,
+    receiver_id: @peer_id,
     max_rollback: @timeline.max_rollback,
     received: @timeline.remote.size,
     first: @delivered,
@@ -207,7 +221,10 @@ export fn Session.receive(edit self, datagram: [u8]) fails BadPacket {
     none => fails :malformed
     some(sent) if sent.match_id != @match_id => fails :wrong_match
     some(sent) if sent.sender == @timeline.player => fails :wrong_player
-    some(sent) => if (old self).could_be_sent(sent) { succeeds } else { fails :impossible }
+    some(sent) if old @peer_id is some(id) and sent.sender_id != id => fails :restarted
+    some(sent) if sent.receiver_id is some(id) and id != @id => fails :restarted
+    some(sent) if not (old self).could_be_sent(sent) => fails :impossible
+    some(sent) => succeeds and @peer_id == sent.sender_id
   }
 
   // A late or repeated packet's lead is out of date, so it has no say in easing.
@@ -218,6 +235,7 @@ export fn Session.receive(edit self, datagram: [u8]) fails BadPacket {
 
   incoming = packet.decode(datagram) else fail :malformed
   if @refusal(incoming) is some(reason) { fail reason }
+  @peer_id = incoming.sender_id
 
   // Until the other side has heard from this one, its lead doesn't include the whole lag.
   is_newest = incoming.frame() > @timeline.remote.size
@@ -237,6 +255,10 @@ spec fn Session.could_be_sent(self, sent: Packet) -> Bool {
 fn Session.refusal(self, incoming: Packet) -> BadPacket? {
   if incoming.match_id != @match_id { return :wrong_match }
   if incoming.sender == @timeline.player { return :wrong_player }
+
+  is_from_another = @peer_id is some(id) and id != incoming.sender_id
+  is_for_another = incoming.receiver_id is some(id) and id != @id
+  if is_from_another or is_for_another { return :restarted }
 
   acknowledges_unsent = incoming.received > @timeline.local.size
   leaves_gap = incoming.first > @timeline.remote.size

@@ -117,6 +117,8 @@ test "the longest backlog fits in a packet, and is played in full" {
   largest = Packet {
     ..ann.session.outgoing(),
     match_id: u64.max_value(),
+    sender_id: u32.max_value(),
+    receiver_id: u32.max_value(),
     received: far,
     first: far,
   }
@@ -226,12 +228,74 @@ test "a restarted game isn't taken for the old one" {
   for _ in 0..200 {
     _ = ann.advance(1)
     _ = bo.advance(4)
-    expect ann.hear(bo) fails _
-    expect bo.hear(ann) fails _
+    expect ann.hear(bo) fails :restarted
+    expect bo.hear(ann) fails :restarted
   }
 
   expect ann.session.frame() == 12 and ann.session.confirmed_frames() == 4
   expect bo.session.frame() == 8 and bo.session.confirmed_frames() == 0
+}
+
+// Both play up to `frames` with no refusal, and confirm them all. Player one holds 1.
+fn play_together(edit ann: Side, edit bo: Side, frames: Int, bo_holds: Buttons) {
+  while min(ann.session.frame(), bo.session.frame()) < frames {
+    if ann.session.frame() < frames { _ = ann.advance(1) }
+    if bo.session.frame() < frames { _ = bo.advance(bo_holds) }
+    ann.hear(bo)
+    bo.hear(ann)
+  }
+
+  _ = ann.settle()
+  _ = bo.settle()
+  expect ann.session.confirmed_frames() == frames and bo.session.confirmed_frames() == frames
+  expect ann.engine.played == List.filled(frames, (u32(1), bo_holds))
+  expect bo.engine.played == ann.engine.played
+}
+
+test "both sides are told of a restart late in a match" {
+  var ann = side(:one), old_bo = side(:two)
+  play_together(edit ann, edit old_bo, 600, bo_holds: 2)
+  ann.hear(old_bo)
+  expect ann.session.delivered_frames() == 600 and old_bo.session.delivered_frames() == 600
+
+  var bo = side(:two)
+  _ = bo.advance(4)
+  expect ann.hear(bo) fails :restarted
+  expect bo.hear(ann) fails :restarted
+  expect ann.hear(old_bo) succeeds
+
+  stranger = Session.new(Config { match_id: 8, player: :two, max_rollback: 8 })
+  expect ann.session.receive(stranger.packet()) fails :wrong_match
+  expect ann.session.receive(ann.session.packet()) fails :wrong_player
+}
+
+test "a restart before any packet has arrived does no harm, nor does the old run's late packet" {
+  var (ann, old_bo) = opening()
+  var bo = side(:two)
+  play_together(edit ann, edit bo, 50, bo_holds: 4)
+  expect ann.hear(old_bo) fails :restarted
+  play_together(edit ann, edit bo, 100, bo_holds: 4)
+}
+
+test "a refused packet ties nothing" {
+  var (ann, old_bo) = opening()
+  good = old_bo.session.outgoing()
+  var damaged = good.encode()
+  damaged[damaged.size / 2] ^= 1
+  (datagram, reason) = each(
+    (damaged, BadPacket.malformed),
+    (Packet { ..good, match_id: 8 }.encode(), BadPacket.wrong_match),
+    (Packet { ..good, sender: :one }.encode(), BadPacket.wrong_player),
+    (Packet { ..good, receiver_id: ~ann.session.id }.encode(), BadPacket.restarted),
+    (Packet { ..good, first: 1 }.encode(), BadPacket.impossible),
+  )
+
+  var refusal: BadPacket? = none
+  ann.session.receive(datagram) catch e { refusal = e }
+  expect refusal == reason
+
+  var bo = side(:two)
+  play_together(edit ann, edit bo, 50, bo_holds: 4)
 }
 
 // Each run of a game holds its own number as its buttons, so a frame shows whose input it has.
@@ -246,7 +310,7 @@ fn Run.read(edit self, letter: Letter) {
   is_from_another = @first_heard is some(number) and number != letter.from
   is_for_another = letter.to is some(number) and number != @number
   if is_from_another or is_for_another {
-    expect @side.session.receive(letter.datagram) fails _
+    expect @side.session.receive(letter.datagram) fails :restarted
   } else {
     expect @side.session.receive(letter.datagram) succeeds
     @first_heard = letter.from

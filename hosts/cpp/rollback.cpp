@@ -74,6 +74,7 @@ static_assert(int(Progress::advanced) == rollback_Progress_advanced &&
 static_assert(int(BadPacket::malformed) == rollback_BadPacket_malformed &&
               int(BadPacket::wrong_match) == rollback_BadPacket_wrong_match &&
               int(BadPacket::wrong_player) == rollback_BadPacket_wrong_player &&
+              int(BadPacket::restarted) == rollback_BadPacket_restarted &&
               int(BadPacket::impossible) == rollback_BadPacket_impossible);
 
 struct [[gnu::visibility("hidden")]] Session::Inner {

@@ -28,6 +28,7 @@ enum class BadPacket {
   malformed,     // The bytes aren't a packet, or were damaged on the way.
   wrong_match,   // It has another match's id.
   wrong_player,  // It's an echo, or both sides think that they're the same player.
+  restarted,     // It's from, or meant for, another run of one of the games. See README.md.
   impossible,    // Its frame numbers can't have come from this match's other session.
 };
 
@@ -59,7 +60,8 @@ struct Config {
   int max_rollback = 8;
 };
 
-// One side of a match. Use it from one thread at a time.
+// One side of a match. It's tied to the first session of the other player whose packet it accepts.
+// Use it from one thread at a time.
 class Session {
  public:
   // The game has to be at frame 0, and to outlive the session. Throws std::invalid_argument if

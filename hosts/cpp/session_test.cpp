@@ -75,6 +75,24 @@ void a_silent_peer_means_waiting() {
   CHECK(pair.ann.advance(1) == Progress::too_far_ahead && pair.ann.frame() == 8);
 }
 
+// Makes a packet in a copy of this process, so that this one's sessions are left as they were.
+Bytes made_in_a_fork(const std::function<Bytes()> &make) {
+  int ends[2];
+  CHECK(pipe(ends) == 0);
+  const pid_t child = fork();
+  if (child == 0) {
+    const Bytes packet = make();
+    _exit(write(ends[1], packet.data(), packet.size()) != std::ssize(packet));
+  }
+
+  int status = 0;
+  CHECK(waitpid(child, &status, 0) == child && status == 0);
+  Bytes packet(max_packet_size);
+  packet.resize(read(ends[0], packet.data(), packet.size()));
+  for (const int end : ends) close(end);
+  return packet;
+}
+
 void strays_are_refused() {
   Pair pair, restarted;
   Session rematch({.match_id = 8, .player = Player::two}, pair.bo_game);
@@ -84,7 +102,24 @@ void strays_are_refused() {
   CHECK(pair.ann.receive(Bytes{1, 2, 3}) == BadPacket::malformed);
   CHECK(pair.ann.receive(rematch.packet()) == BadPacket::wrong_match);
   CHECK(pair.ann.receive(pair.ann.packet()) == BadPacket::wrong_player);
-  CHECK(restarted.ann.receive(pair.bo.packet()) == BadPacket::impossible);
+  CHECK(restarted.ann.receive(pair.bo.packet()) == BadPacket::restarted);
+  CHECK(pair.ann.receive(restarted.bo.packet()) == BadPacket::restarted);
+
+  const Bytes from_the_future = made_in_a_fork([&] {
+    pair.play(1, 2);
+    pair.trade();
+    return pair.bo.packet();
+  });
+  CHECK(pair.ann.receive(from_the_future) == BadPacket::impossible);
+}
+
+// A launcher may fork each run of the game, after it has made sessions of its own.
+void a_restart_in_another_process_is_noticed() {
+  Pair pair;
+  const auto new_run = [] { return Pair().bo.packet(); };
+  CHECK(!pair.ann.receive(made_in_a_fork(new_run)));
+  CHECK(pair.ann.receive(made_in_a_fork(new_run)) == BadPacket::restarted);
+  CHECK(pair.ann.receive(new_run()) == BadPacket::restarted);
 }
 
 void every_bit_of_a_match_id_counts() {
@@ -267,6 +302,7 @@ int main() {
   each_snapshot_comes_back_as_it_was_saved();
   a_silent_peer_means_waiting();
   strays_are_refused();
+  a_restart_in_another_process_is_noticed();
   every_bit_of_a_match_id_counts();
   a_config_is_accepted_exactly_when_it_is_valid();
   a_bad_config_throws();
