@@ -4,13 +4,24 @@
 
 import ./input_log { Buttons }
 import ./packet { Packet }
-import ./rollback { Config, Session }
+import ./rollback { BadPacket, Config, Session }
 import ./timeline { MaxRollback, max_lead }
 
 // `played` and `heard` are how many frames the sender had of its own inputs and of the other's.
 type Sent { datagram: List<u8>, packet: Packet, played: Size, heard: Size }
 
 type Side { session: Session, sent: List<Sent> = [] }
+
+fn Side.send(edit self) {
+  sent = Sent {
+    datagram: @session.packet(),
+    packet: @session.outgoing(),
+    played: @session.frame(),
+    heard: @session.timeline.remote.size,
+  }
+
+  @sent.push(sent)
+}
 
 // `here` is the side that acts next, and `turn` gives the other one a go.
 pub type Match { here: Side, there: Side }
@@ -62,17 +73,7 @@ pub fn Match.advance(edit self, buttons: Buttons) { _ = @here.session.advance(bu
 
 pub fn Match.settle(edit self) { _ = @here.session.settle() }
 
-pub fn Match.send(edit self) {
-  session = @here.session
-  sent = Sent {
-    datagram: session.packet(),
-    packet: session.outgoing(),
-    played: session.frame(),
-    heard: session.timeline.remote.size,
-  }
-
-  @here.sent.push(sent)
-}
+pub fn Match.send(edit self) { @here.send() }
 
 // Delivers any one of the packets that the other side has sent.
 pub fn Match.deliver(edit self, which: Size) {
@@ -171,4 +172,70 @@ pub fn hear_damaged(edit session: Session, sender: Session, at: Size, byte: u8) 
   proof packet.a_changed_byte_shows(datagram, at, byte)
   datagram[at] = byte
   session.receive(datagram)
+}
+
+// ## Restarts
+
+// A listener, and any one run of the other player's game. Other runs may send to the listener too,
+// and this run may hear anything at all.
+pub type Audience { listener: Session, run: Side, has_accepted_run: Bool = false }
+  // **One run.** If the listener has accepted anything from this run, then every input that it has,
+  // from before or since, is this run's.
+  claim if @has_accepted_run {
+    heard(@listener).size <= pressed(@run.session).size
+      and heard(@listener) == pressed(@run.session)[..heard(@listener).size]
+  }
+  claim @has_accepted_run == (@listener.peer_id == @run.session.id)
+  claim if @listener.peer_id is none { heard(@listener).size == 0 }
+  claim every sent in @run.sent {
+    packet.spells(sent.datagram, sent.packet) and is_from(sent.packet, @run.session)
+  }
+
+pub fn Audience.new(for_listener: Config, for_run: Config) -> Audience {
+  Audience { listener: Session.new(for_listener), run: Side { session: Session.new(for_run) } }
+}
+
+pub fn Audience.advance_listener(edit self, buttons: Buttons) { _ = @listener.advance(buttons) }
+
+pub fn Audience.settle_listener(edit self) { _ = @listener.settle() }
+
+pub fn Audience.advance_run(edit self, buttons: Buttons) { _ = @run.session.advance(buttons) }
+
+pub fn Audience.settle_run(edit self) { _ = @run.session.settle() }
+
+pub fn Audience.deliver_to_run(edit self, datagram: [u8]) { @run.session.receive(datagram) }
+
+pub fn Audience.send(edit self) { @run.send() }
+
+pub fn Audience.deliver(edit self, which: Size) {
+  require which < @run.sent.size
+
+  @listener.receive(@run.sent[which].datagram)
+  @has_accepted_run = true
+}
+
+// Delivers the packet of any other session, whatever that has done.
+pub fn Audience.deliver_another(edit self, other: Session) {
+  require other.id != @run.session.id
+
+  @listener.receive(other.packet())
+}
+
+// Once a session has accepted a packet from the old run, it and the new run refuse each other's
+// packets as `restarted`.
+pub fn both_are_told(
+  edit survivor: Session,
+  old_run: Session,
+  edit new_run: Session,
+) -> [BadPacket?; 2] {
+  require new_run.id != old_run.id
+  require new_run.match_id == old_run.match_id
+  require new_run.timeline.player == old_run.timeline.player
+  claim if succeeds { result[0] == :restarted and result[1] == :restarted }
+
+  survivor.receive(old_run.packet())
+  var reasons: [BadPacket?; 2] = [none, none]
+  survivor.receive(new_run.packet()) catch reason { reasons[0] = reason }
+  new_run.receive(survivor.packet()) catch reason { reasons[1] = reason }
+  reasons
 }

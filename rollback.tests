@@ -298,6 +298,24 @@ test "a refused packet ties nothing" {
   play_together(edit ann, edit bo, 50, bo_holds: 4)
 }
 
+test "only frames that were sent before any tie can be confirmed across a restart" {
+  var (ann, old_bo) = opening()
+  while ann.advance(1) is :advanced {}
+  untied = ann.session.packet()
+  ann.hear(old_bo)
+
+  var bo = side(:two)
+  bo.session.receive(untied)
+  for _ in 0..50 {
+    _ = ann.advance(1)
+    _ = bo.advance(4)
+    expect ann.hear(bo) fails :restarted
+    expect bo.hear(ann) fails :restarted
+  }
+
+  expect ann.session.confirmed_frames() == 4 and bo.session.confirmed_frames() == 8
+}
+
 // Each run of a game holds its own number as its buttons, so a frame shows whose input it has.
 data Run { side: Side, number: Buttons, first_heard: Buttons? = none }
 
