@@ -28,4 +28,4 @@ Rules 1, 5 and 6 are about one run of each game. They don't reach across a resta
 - `receive` never calls the engine. However many packets arrive, the next `advance` or `settle` rewinds at most once.
 - A snapshot is only taken before a frame that's played on a guess.
 - A side eases off when it has been about a frame and a half in front for a while. A gap of one frame is left alone.
-- Easing shares the lag out evenly, as far as the two `max_rollback`s allow. If one is too small for its half, the other side stays in front and guesses the rest.
+- Easing doesn't push a side past its own limit. It shares the lag out evenly, as far as the two `max_rollback`s allow. If one is too small for its half, the other side stays in front and guesses the rest.

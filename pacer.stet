@@ -44,6 +44,13 @@ pub fn Pacer.hear(edit self, lead: Lead, max_rollback: MaxRollback) {
 
 // Notes that a frame was played, which left this side with `local_lead`.
 pub fn Pacer.count_frame(edit self, local_lead: Lead) {
+  // Easing doesn't push the other side past its own limit. The gap that a report leaves to be
+  // closed is at most half of the room that it shows, so one that shows none never adds to a gap.
+  claim if old @report is some(other) {
+    room = other.max_rollback - other.lead
+    @in_front_by <= max(old @in_front_by, room * frame_parts / 2)
+  }
+
   if @countdown > 0 { @countdown -= 1 }
   remote = @report.take() else return
   measured = (min(local_lead, remote.max_rollback) - remote.lead) * frame_parts / 2

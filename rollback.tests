@@ -558,6 +558,12 @@ test "a side isn't eased for lag that the other has no room to take over" {
   expect pace == Pace { gap: -6, easings: [0, 0], stalls: [6, 0] }
 }
 
+test "nor does jitter have it push the other past its limit" {
+  limits: [MaxRollback; 2] = each([8, 30], [30, 8])
+  pace = pace_under(Conditions { delay: 12, jitter: 2, limits, warm_up: 600 }, 3600)
+  expect pace.easings == [0, 0] and pace.stalls == [0, 0]
+}
+
 type Ticks = Int where 1 <= it <= 20
 
 test "on a steady link easing ends, and leaves nobody waiting who needn't" (
