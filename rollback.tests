@@ -236,6 +236,12 @@ test "a restarted game isn't taken for the old one" {
   expect bo.session.frame() == 8 and bo.session.confirmed_frames() == 0
 }
 
+test "each of an id's 32 bits is drawn" {
+  ids = List.filled_by(100, _ => side(:two).session.id)
+  expect Set.of(ids).size == 100
+  for bit in 0..32 { expect 20 <= ids.count(id => ((id >> bit) & 1) == 1) <= 80 }
+}
+
 // Both play up to `frames` with no refusal, and confirm them all. Player one holds 1.
 fn play_together(edit ann: Side, edit bo: Side, frames: Int, bo_holds: Buttons) {
   while min(ann.session.frame(), bo.session.frame()) < frames {
