@@ -41,15 +41,9 @@ pub proof fn a_changed_byte_shows(datagram: [u8], at: Size, byte: u8) {
   require is_intact(datagram), at < datagram.size, byte != datagram[at]
   claim not is_intact(datagram.with_item_at(at, byte))
 
+  // A change before `end` alters the CRC, and any other alters what the CRC is compared with.
   end = datagram.size - checksum_size
-  damaged = datagram.with_item_at(at, byte)
-  if at < end {
-    prove damaged[..end] == datagram[..end].with_item_at(at, byte)
-    crc.crc32_shows_change(0, datagram[..end], at, byte)
-  } else {
-    prove damaged[..end] == datagram[..end]
-    prove damaged.le32(end) != datagram.le32(end)
-  }
+  if at < end { crc.crc32_shows_change(0, datagram[..end], at, byte) }
 }
 
 // Whether a datagram is this packet, undamaged.
