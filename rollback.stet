@@ -86,7 +86,7 @@ spec fn Session.earliest_pause(self) -> Int { @frame() + @pacer.countdown }
 export fn Session.new(config: Config) -> Session {
   claim result.config() == config and result.frame() == 0 and result.peer_id is none
 
-  // Random.below would give the same id to two processes that were forked from one.
+  // Unlike Random.below, this is promised to differ in two processes that were forked from one.
   id = u32(clock.random_id(1 << 32))
   timeline = Timeline.new(config.player, config.max_rollback)
   Session { match_id: config.match_id, id, timeline }
