@@ -4,7 +4,7 @@
 None.
 
 ## Rules that must always hold
-Rules 1, 5 and 6 are about one run of each game. They don't reach across a restart.
+These are about sessions, and not rehearsals, unless they say so. Rules 1, 5 and 6 are about one run of each game. They don't reach across a restart.
 
 1. **One fight.** Once all inputs are in, both of us have seen the same fight, and it's the one that we'd have had with no lag.
 2. **Final is final.** A frame that I was told is confirmed is never played again, so a confirmed win is never taken back.
@@ -18,6 +18,11 @@ Rules 1, 5 and 6 are about one run of each game. They don't reach across a resta
 10. **One run.** My game never mixes the inputs of two different runs of my friend's game. Two runs may be mistaken for each other about once in four billion times.
 11. **No false alarm.** If neither of us restarts, an undamaged packet from my friend is never refused, however late it is.
 12. **One datagram.** No packet is over 1,200 bytes.
+13. **No false drift.** Engines that behave alike are never reported as drifting, whatever was guessed and whatever the link did.
+14. **No false agreement.** A checkpoint whose final fingerprints differ is never counted as agreed, and nor is any after it.
+15. **One verdict.** We're both told of the same first checkpoint that differs, and the report never changes.
+16. **Comparing is free.** It adds no rewind, snapshot or wait. An engine that offers no fingerprints is never asked for one.
+17. **Bounded memory.** A session doesn't grow with the length of the match, and a rehearsal only grows with its depth.
 
 ## Other rules
 - A player's input is 32 bits a frame, which the library only compares.
@@ -29,3 +34,7 @@ Rules 1, 5 and 6 are about one run of each game. They don't reach across a resta
 - A snapshot is only taken before a frame that's played on a guess.
 - A side eases off when it has been about a frame and a half in front for a while. A gap of one frame is left alone.
 - Easing doesn't push a side past its own limit. It shares the lag out evenly, as far as the two `max_rollback`s allow. If one is too small for its half, the other side stays in front and guesses the rest.
+- An engine that offers fingerprints is asked at every checkpoint, even once there's drift, or the other side is known to offer none.
+- Fingerprints are still sent and acknowledged after drift. None are if either side offers none, so the delivered checkpoint stays at 0.
+- Drift after the checkpoint that covers the last blow doesn't void the example's match, since the other side may have named the winner already.
+- A rehearsal takes one snapshot a call, before the new frame, and none while it replays.
