@@ -6,9 +6,10 @@ must only panic explicitly
 
 import clock
 import ./fight { Engine, Fight }
-import ./input_log { Buttons, InputLog }
+import ./input_log { Buttons }
 import ./pacer { Pacer, pause_spacing }
 import ./packet { Packet, SessionId }
+import ./ring_log { RingLog }
 import ./timeline { MaxRollback, Player, Timeline, max_lead }
 
 // Only these two exports reach the engine, and only through Fight, which keeps track of its state.
@@ -108,7 +109,7 @@ export fn Session.delivered_frames(self) -> Size { @delivered }
 export fn Session.advance(edit self, buttons: Buttons) -> Progress {
   spec start = old @timeline
   claim terminates
-  claim never panics except [InputLog.push]  // Its count could overflow, after 2^56 frames.
+  claim never panics except [RingLog.push]  // Its count could overflow, after 2^56 frames.
   claim @timeline.is_settled()
   claim @timeline.local.all
     == if result is :advanced { start.local.all + [buttons] } else { start.local.all }
@@ -231,7 +232,7 @@ export fn Session.receive(edit self, datagram: [u8]) fails BadPacket {
   claim if @timeline.remote.size == old @timeline.remote.size { identical(@pacer, old @pacer) }
 
   claim terminates
-  claim never panics except [InputLog.push]  // Its count could overflow, after 2^56 frames.
+  claim never panics except [RingLog.push]  // Its count could overflow, after 2^56 frames.
 
   incoming = packet.decode(datagram) else fail :malformed
   if @refusal(incoming) is some(reason) { fail reason }
