@@ -1,6 +1,7 @@
 // The library's only way into the game engine. For proofs, it keeps track of which inputs led to
 // the state that the engine is in.
 
+import ./fingerprint_log { Fingerprint }
 import ./input_log { Buttons }
 
 // What both players hold down in one frame.
@@ -16,6 +17,9 @@ pub port Engine {
 
   // Plays one frame. The first is frame 0. `is_replay` is true if the frame was played before.
   step(frame: Size, inputs: Inputs, is_replay: Bool)
+
+  // Returns a number for the present state. It's only called if the engine offers fingerprints.
+  fingerprint() -> Fingerprint
 }
 
 // There's one engine, so this can't be copied. A copy could be stepped, and its steps forgotten.
@@ -67,3 +71,5 @@ pub fn Fight.step(edit self, inputs: Inputs, is_replay: Bool) {
   @frame += 1
   @history = proof_only(@history + [inputs])
 }
+
+pub fn Fight.fingerprint(self) -> Fingerprint { Engine.fingerprint() }

@@ -2,6 +2,7 @@
 // hide in it.
 
 import bytes
+import crc
 import ./fight { Engine, Inputs }
 
 pub data Recorder {
@@ -12,6 +13,8 @@ pub data Recorder {
   replays: List<Int> = [],
   // How many frames have played their sounds. Like real sounds, they aren't undone by a restore.
   frames_heard: Int = 0,
+  // How many frames had been played each time that it was asked for a fingerprint.
+  asked_at: List<Int> = [],
 }
 
 pub Recorder is Engine {
@@ -31,4 +34,11 @@ pub Recorder is Engine {
     if is_replay { @replays.push(frame) } else { @frames_heard += 1 }
     @played.push((inputs.one, inputs.two))
   }
+
+  fn fingerprint(edit self) -> u32 {
+    @asked_at.push(@played.size)
+    fingerprint_of(@played)
+  }
 }
+
+pub fn fingerprint_of(played: [(u32, u32)]) -> u32 { crc.crc32(0, bytes.encode(copy played)) }

@@ -16,6 +16,7 @@ import ./timeline { MaxRollback, Player, Timeline, max_lead }
 claim never uses Engine except [Session.advance, Session.settle]
 claim never uses Engine.step except [Fight.step]
 claim never uses Engine.restore except [Fight.restore]
+claim never uses Engine.fingerprint except [Fight.fingerprint]
 
 // No packet is longer than this many bytes, so one always fits in a UDP datagram.
 export const max_packet_size = 1200
@@ -27,6 +28,8 @@ pub data Config {
   player: Player,
   // The most frames that may be played on guesses, and so the longest rewind. The sides may differ.
   max_rollback: MaxRollback,
+  // Whether the engine may be asked for fingerprints.
+  offers_fingerprints: Bool = false,
 }
 
 // What `advance` did.
@@ -77,7 +80,12 @@ pub type Session {
   claim every method { old @peer_id is none or @peer_id == old @peer_id }
 
 spec fn Session.config(self) -> Config {
-  Config { match_id: @match_id, player: @timeline.player, max_rollback: @timeline.max_rollback }
+  Config {
+    match_id: @match_id,
+    player: @timeline.player,
+    max_rollback: @timeline.max_rollback,
+    offers_fingerprints: @timeline.offers_fingerprints,
+  }
 }
 
 // The number of frames that have to have been played before the next pause for easing.
@@ -89,7 +97,7 @@ export fn Session.new(config: Config) -> Session {
 
   // Unlike Random.below, this is promised to differ in two processes that were forked from one.
   id = u32(clock.random_id(1 << 32))
-  timeline = Timeline.new(config.player, config.max_rollback)
+  timeline = Timeline.new(config.player, config.max_rollback, config.offers_fingerprints)
   Session { match_id: config.match_id, id, timeline }
 }
 

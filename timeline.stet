@@ -1,6 +1,7 @@
 // Plays frames on guessed inputs, and rewinds and replays when a guess turns out to be wrong.
 
 import ./fight { Engine, Fight, Inputs, Snapshot }
+import ./fingerprint_log { Fingerprint, FingerprintLog, checkpoint_spacing, checkpoints_in }
 import ./input_log { Buttons, InputLog }
 
 pub type Player = one | two
@@ -18,6 +19,7 @@ type Guess { buttons: Buttons, snapshot: Snapshot }
 pub type Timeline {
   pub readonly player: Player,
   pub readonly max_rollback: MaxRollback,
+  pub readonly offers_fingerprints: Bool,
   pub readonly local: InputLog,
   pub readonly remote: InputLog,
   pub readonly fight: Fight,
@@ -25,6 +27,10 @@ pub type Timeline {
   pub readonly confirmed: Size = 0,
   // One for each frame that was played since then.
   guesses: List<Guess> = [],
+  // If the engine offers fingerprints, there's one for each checkpoint that's confirmed.
+  pub readonly fingerprints: FingerprintLog = FingerprintLog.new(),
+  // And one for each that was reached since then, which a rewind may yet replace.
+  provisional: List<Fingerprint> = [],
 }
   claim @confirmed + @guesses.size == @fight.frame
   // The fight is only behind the local inputs in the middle of a call.
@@ -60,10 +66,15 @@ pub spec fn Timeline.guessed_right_before(self, end: Int) -> Bool {
 // Whether every guess that can be checked has been.
 pub spec fn Timeline.is_settled(self) -> Bool { @confirmed == min(@fight.frame, @remote.size) }
 
-pub fn Timeline.new(player: Player, max_rollback: MaxRollback) -> Timeline {
+pub fn Timeline.new(
+  player: Player,
+  max_rollback: MaxRollback,
+  offers_fingerprints: Bool = false,
+) -> Timeline {
   Timeline {
     player,
     max_rollback,
+    offers_fingerprints,
     local: InputLog.new(),
     remote: InputLog.new(),
     fight: Fight.new(),
@@ -114,11 +125,18 @@ pub fn Timeline.settle(edit self) -> Size {
 
   @guesses.remove_range(0, right)
   @confirmed += right
+  if @offers_fingerprints {
+    newly_final = checkpoints_in(@confirmed) - @fingerprints.size
+    @fingerprints.merge(@fingerprints.size, @provisional[..newly_final])
+    @provisional.remove_range(0, newly_final)
+  }
+
   if right == checkable { return 0 }
 
   replayed = @guesses.size
   @fight.restore(@guesses[0].snapshot)
   @guesses.clear()
+  @provisional.clear()
   while @fight.frame < @local.size { @play_next(is_replay: true) }
   replayed
 }
@@ -156,6 +174,10 @@ fn Timeline.play_next(edit self, is_replay: Bool) {
   }
 
   @fight.step(inputs, is_replay)
+  if @offers_fingerprints and @fight.frame % checkpoint_spacing == 0 {
+    fingerprint = @fight.fingerprint()
+    if is_known { @fingerprints.push(fingerprint) } else { @provisional.push(fingerprint) }
+  }
 }
 
 // People hold a button for many frames, so the best guess is that nothing has changed.

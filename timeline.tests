@@ -1,4 +1,4 @@
-import ./recorder { Recorder }
+import ./recorder { Recorder, fingerprint_of }
 
 with Engine = Recorder {}
 
@@ -53,4 +53,28 @@ test "a timeline is too far ahead once its guesses are used up" {
   timeline.learn(0, [4])
   _ = timeline.settle()
   expect not timeline.is_too_far_ahead()
+}
+
+test "a fingerprint is asked for at each checkpoint, replays included, if the engine offers them" {
+  offers_fingerprints = each(true, false)
+  var timeline = Timeline.new(:one, 40, offers_fingerprints)
+  for _ in 0..35 { timeline.play(1) }
+  timeline.learn(0, List.filled(10, u32(0)) + [9])
+  expect timeline.settle() == 25
+  expect Engine.asked_at == if offers_fingerprints { [10, 20, 30, 20, 30] } else { [] }
+}
+
+test "a fingerprint is final once its checkpoint is confirmed, whether or not it was replayed" {
+  var timeline = Timeline.new(:one, 40, offers_fingerprints: true)
+  for _ in 0..35 { timeline.play(1) }
+
+  // The wrong guess comes before, at or after a checkpoint.
+  theirs = List.filled(each(0, 9, 10, 19, 20, 35), u32(0)) + List.filled(35, u32(9))
+  truth = theirs.map(two => (u32(1), two))
+  for known in 0..=35 by each(1, 7, 35) {
+    timeline.learn(0, theirs[..known])
+    _ = timeline.settle()
+    expect timeline.fingerprints.since(0)
+      == List.filled_by(known / 10, at => fingerprint_of(truth[..at * 10 + 10]))
+  }
 }

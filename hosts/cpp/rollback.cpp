@@ -11,6 +11,7 @@ namespace {
 // Where one session's callbacks go.
 struct Callee {
   rollback::Game &game;
+  rollback::FingerprintedGame *const fingerprinted = fingerprints_of(game);
   std::vector<std::uint8_t> snapshot = {};  // Reused for each save. The library keeps a copy.
   bool is_in_call = false;
 };
@@ -64,6 +65,11 @@ void rollback_Engine_step(std::int64_t frame, const rollback_Inputs *inputs, boo
   callback.callee.game.step(frame, {inputs->one, inputs->two}, is_replay);
 }
 
+std::uint32_t rollback_Engine_fingerprint() {
+  const Callback callback;
+  return callback.callee.fingerprinted->fingerprint();
+}
+
 namespace rollback {
 
 static_assert(max_packet_size == rollback_max_packet_size && rollback_max_lead == 120);
@@ -98,9 +104,11 @@ Session::Session(Config config, Game &game) : inner_(new Inner{{game}}) {
     throw std::invalid_argument("rollback: max_rollback has to be from 1 to 120");
   }
 
+  const bool offers_fingerprints = inner().callee.fingerprinted != nullptr;
   const rollback_Config plain = {.match_id = config.match_id,
                                  .player = static_cast<rollback_Player>(config.player),
-                                 .max_rollback = config.max_rollback};
+                                 .max_rollback = config.max_rollback,
+                                 .offers_fingerprints = offers_fingerprints};
   rollback_Session_new(&plain, &inner().handle);
 }
 

@@ -12,6 +12,9 @@ namespace rollback {
 // What a player holds down in one frame. The game decides what each bit means.
 using Buttons = std::uint32_t;
 
+// Stands for a state of the game. The library only compares it.
+using Fingerprint = std::uint32_t;
+
 struct Inputs {
   Buttons one, two;
 };
@@ -34,6 +37,8 @@ enum class BadPacket {
 
 inline constexpr std::size_t max_packet_size = 1200;
 
+class FingerprintedGame;
+
 // Your engine. Its state must depend only on the inputs that it has been stepped with, in the same
 // way on both machines. These methods mustn't call the Session that's calling them. They may yield
 // their fiber, and be resumed on any thread.
@@ -49,6 +54,23 @@ class Game {
 
   // Plays one frame. The first is frame 0. `is_replay` is true if the frame was played before.
   virtual void step(std::int64_t frame, Inputs inputs, bool is_replay) noexcept = 0;
+
+ private:
+  // Null if the game offers none. It's not a dynamic_cast, since many games are built without RTTI.
+  friend FingerprintedGame *fingerprints_of(Game &game) { return game.as_fingerprinted_game(); }
+  virtual FingerprintedGame *as_fingerprinted_game() noexcept { return nullptr; }
+};
+
+// An engine that offers fingerprints. Derive from this in place of Game to have drift noticed.
+class FingerprintedGame : public Game {
+ public:
+  // Returns a number for the present state, which has to be the same on both machines. Leave out
+  // whatever may differ, such as sparks and the camera. A Session asks each time that a step brings
+  // the game to a checkpoint, which is after 10 frames, 20, 30 and so on.
+  virtual Fingerprint fingerprint() noexcept = 0;
+
+ private:
+  FingerprintedGame *as_fingerprinted_game() noexcept final { return this; }
 };
 
 struct Config {

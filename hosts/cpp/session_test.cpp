@@ -21,10 +21,10 @@ using Bytes = std::vector<std::uint8_t>;
 namespace {
 
 // A game whose state is every input that it has played. So its first snapshot is empty.
-struct Tape : Game {
+struct Tape : FingerprintedGame {
   Bytes played;
   int restores = 0;
-  std::function<void()> on_save = [] {}, on_restore = [] {}, on_step = [] {};
+  std::function<void()> on_save = [] {}, on_restore = [] {}, on_step = [] {}, on_fingerprint = [] {};
 
   void save(Bytes &snapshot) noexcept override {
     CHECK(snapshot.empty());
@@ -43,6 +43,11 @@ struct Tape : Game {
     played.push_back(inputs.one);
     played.push_back(inputs.two);
     on_step();
+  }
+
+  Fingerprint fingerprint() noexcept override {
+    on_fingerprint();
+    return played.size();
   }
 };
 
@@ -67,6 +72,17 @@ void each_snapshot_comes_back_as_it_was_saved() {
   CHECK(pair.bo_game.played == pair.ann_game.played);
   CHECK(pair.ann.frame() == 4 && pair.ann.confirmed_frames() == 4);
   CHECK(pair.ann.delivered_frames() == 0 && pair.bo.delivered_frames() == 4);
+}
+
+void a_game_is_asked_for_a_fingerprint_at_each_checkpoint() {
+  Pair pair;
+  std::vector<std::size_t> asked_at;
+  pair.ann_game.on_fingerprint = [&] { asked_at.push_back(pair.ann_game.played.size() / 2); };
+  for (int frame = 0; frame < 25; frame++) {
+    pair.play(1, frame < 19 ? 0 : 5);
+    pair.trade();
+  }
+  CHECK(asked_at == (std::vector<std::size_t>{10, 20, 20}));
 }
 
 void a_silent_peer_means_waiting() {
@@ -255,7 +271,7 @@ struct Job {
 
   explicit Job(unsigned seed) : random(seed) {
     for (Tape *game : {&pair.ann_game, &pair.bo_game}) {
-      game->on_save = game->on_restore = game->on_step = [this] {
+      game->on_save = game->on_restore = game->on_step = game->on_fingerprint = [this] {
         if (random() % 2) fiber.yield();
       };
     }
@@ -300,6 +316,7 @@ void each_game_gets_its_own_fight_however_fibers_are_scheduled() {
 
 int main() {
   each_snapshot_comes_back_as_it_was_saved();
+  a_game_is_asked_for_a_fingerprint_at_each_checkpoint();
   a_silent_peer_means_waiting();
   strays_are_refused();
   a_restart_in_another_process_is_noticed();

@@ -1,0 +1,15 @@
+// One engine's final fingerprints, checkpoint by checkpoint, in a fixed amount of memory.
+
+import ./ring_log { RingLog }
+
+// Stands for a state of the game. The engine decides what counts, and the library only compares it.
+pub type Fingerprint = u32
+
+// There's a checkpoint after every this many frames.
+pub const checkpoint_spacing = 10
+
+// The first entry is checkpoint 10's. At most 24 are ever still to be delivered or compared.
+pub type FingerprintLog = RingLog<32>
+
+// How many checkpoints have been reached once `frames` frames have been played.
+pub fn checkpoints_in(frames: Size) -> Size { frames / checkpoint_spacing }
