@@ -5,6 +5,7 @@
 
 import bytes { Bytes }
 import crc
+import ./comparer { Batch }
 import ./input_log { Buttons }
 import ./timeline { MaxRollback, Player }
 
@@ -24,6 +25,9 @@ pub data Packet {
   // The sender's inputs, from frame `first` to the last that it has played.
   first: Size,
   inputs: List<Buttons>,
+  // This is none if the sender's engine offers no fingerprints. It's empty if the receiver's is
+  // known to offer none.
+  batch: Batch?,
 }
 
 pub Packet is Bytes

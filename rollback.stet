@@ -5,7 +5,9 @@
 must only panic explicitly
 
 import clock
+import ./comparer { Batch, Comparer }
 import ./fight { Engine, Fight }
+import ./fingerprint_log { checkpoint_spacing, checkpoints_in }
 import ./input_log { Buttons }
 import ./pacer { Pacer, pause_spacing }
 import ./packet { Packet, SessionId }
@@ -52,7 +54,7 @@ pub type BadPacket =
   // One of the games has restarted: it's from a session other than the one that this is tied to, or
   // its sender was tied to a session other than this one.
   | restarted
-  // Its frame numbers can't have come from this match's other session.
+  // What it says of frames or fingerprints can't have come from this match's other session.
   | impossible
 
 // One side of a match.
@@ -65,6 +67,9 @@ pub type Session {
   // How many local inputs the other side is known to have.
   pub readonly delivered: Size = 0,
   pacer: Pacer = Pacer.new(),
+  // Whether the other engine offers fingerprints, as the first packet that was accepted said.
+  pub readonly peer_offers: Bool? = none,
+  pub readonly comparer: Comparer = Comparer.new(),
 }
   claim @timeline.fight.frame == @timeline.local.size
   claim @delivered <= @timeline.local.size
@@ -111,6 +116,19 @@ export fn Session.confirmed_frames(self) -> Size { @timeline.confirmed }
 // Returns the number of local inputs that the other side is known to have. After the fight, keep
 // sending packets until this covers its last frame.
 export fn Session.delivered_frames(self) -> Size { @delivered }
+
+// Returns the checkpoint up to which the other side is known to have this side's fingerprints,
+// or 0. Keep sending packets until this covers the checkpoint that decided the match.
+export fn Session.delivered_checkpoint(self) -> Size { @comparer.delivered * checkpoint_spacing }
+
+// Returns whether the other engine is known to offer no fingerprints, which any accepted packet
+// tells.
+export fn Session.peer_lacks_fingerprints(self) -> Bool { @peer_offers == false }
+
+// Whether both engines offer fingerprints, for all that this side knows.
+pub fn Session.is_comparing(self) -> Bool {
+  @timeline.offers_fingerprints and not @peer_lacks_fingerprints()
+}
 
 // Corrects any wrong guess, and then plays one new frame with `buttons`. If it waits instead, then
 // `buttons` wasn't used.
@@ -218,7 +236,14 @@ pub fn Session.outgoing(self) -> Packet {
     received: @timeline.remote.size,
     first: @delivered,
     inputs: @timeline.local.since(@delivered),
+    batch: @outgoing_batch(),
   }
+}
+
+fn Session.outgoing_batch(self) -> Batch? {
+  if not @timeline.offers_fingerprints { return none }
+  if not @is_comparing() { return Batch { received: 0, first: 0, fingerprints: [] } }
+  @comparer.outgoing(@timeline.fingerprints)
 }
 
 // Takes in a packet from the other side, which may be late, repeated or out of order. The engine
@@ -233,7 +258,9 @@ export fn Session.receive(edit self, datagram: [u8]) fails BadPacket {
     some(sent) if old @peer_id is some(id) and sent.sender_id != id => fails :restarted
     some(sent) if sent.receiver_id is some(id) and id != @id => fails :restarted
     some(sent) if not (old self).could_be_sent(sent) => fails :impossible
-    some(sent) => succeeds and @peer_id == sent.sender_id
+    some(sent) if not (old self).could_have_batch(sent) => fails :impossible
+    some(sent) =>
+      succeeds and @peer_id == sent.sender_id and @peer_offers == (sent.batch is not none)
   }
 
   // A late or repeated packet's lead is out of date, so it has no say in easing.
@@ -245,6 +272,7 @@ export fn Session.receive(edit self, datagram: [u8]) fails BadPacket {
   incoming = packet.decode(datagram) else fail :malformed
   if @refusal(incoming) is some(reason) { fail reason }
   @peer_id = incoming.sender_id
+  @peer_offers = incoming.batch is not none
 
   // Until the other side has heard from this one, its lead doesn't include the whole lag.
   is_newest = incoming.frame() > @timeline.remote.size
@@ -252,6 +280,7 @@ export fn Session.receive(edit self, datagram: [u8]) fails BadPacket {
 
   @timeline.learn(incoming.first, incoming.inputs)
   @delivered = max(@delivered, incoming.received)
+  if @timeline.offers_fingerprints and incoming.batch is some(batch) { @comparer.learn(batch) }
 }
 
 // Whether a packet's frame numbers fit what this session has played and heard.
@@ -259,6 +288,19 @@ spec fn Session.could_be_sent(self, sent: Packet) -> Bool {
   sent.received <= @frame()
     and sent.first <= @timeline.remote.size
     and sent.first + sent.inputs.size <= sent.received + 120
+}
+
+// The same, of what it says of fingerprints. An engine that offers none has no use for a batch.
+spec fn Session.could_have_batch(self, sent: Packet) -> Bool {
+  batch = sent.batch else return @peer_offers != true
+  if @peer_offers == false { return false }
+  if not @timeline.offers_fingerprints { return true }
+
+  played = sent.first + sent.inputs.size
+  final = batch.first + batch.fingerprints.size
+  batch.first <= @comparer.remote.size
+    and played / 10 - 12 <= final <= min(played, sent.received) / 10
+    and played / 10 - 24 <= batch.received <= @confirmed_frames() / 10
 }
 
 fn Session.refusal(self, incoming: Packet) -> BadPacket? {
@@ -271,5 +313,24 @@ fn Session.refusal(self, incoming: Packet) -> BadPacket? {
 
   acknowledges_unsent = incoming.received > @timeline.local.size
   leaves_gap = incoming.first > @timeline.remote.size
-  if acknowledges_unsent or leaves_gap or incoming.lead() > max_lead { :impossible } else { none }
+  if acknowledges_unsent or leaves_gap or incoming.lead() > max_lead { return :impossible }
+  if @batch_fits(incoming) { none } else { :impossible }
+}
+
+fn Session.batch_fits(self, incoming: Packet) -> Bool {
+  if @peer_offers is some(offers) and offers != (incoming.batch is not none) { return false }
+  if not @timeline.offers_fingerprints { return true }
+  batch = incoming.batch else return true
+
+  acknowledges_unsent = batch.received > @timeline.fingerprints.size
+  leaves_gap = batch.first > @comparer.remote.size
+  is_unconfirmed = batch.end() > min(incoming.frame(), incoming.received) / checkpoint_spacing
+
+  // To get as far as it has, the sender must have confirmed all but `max_lead` of its frames. That
+  // took a packet from this side, which by then had confirmed all but `max_lead` of those. A sender
+  // that held back more would have the logs forget fingerprints that are still needed.
+  reached = incoming.frame() / checkpoint_spacing
+  lead = checkpoints_in(max_lead)
+  holds_back = batch.end() < reached - lead or batch.received < reached - 2 * lead
+  not (acknowledges_unsent or leaves_gap or is_unconfirmed or holds_back)
 }

@@ -151,4 +151,12 @@ std::int64_t Session::delivered_frames() const {
   return rollback_Session_delivered_frames(&inner().handle);
 }
 
+std::int64_t Session::delivered_checkpoint() const {
+  return rollback_Session_delivered_checkpoint(&inner().handle);
+}
+
+bool Session::peer_lacks_fingerprints() const {
+  return rollback_Session_peer_lacks_fingerprints(&inner().handle);
+}
+
 }  // namespace rollback

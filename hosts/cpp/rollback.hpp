@@ -32,7 +32,7 @@ enum class BadPacket {
   wrong_match,   // It has another match's id.
   wrong_player,  // It's an echo, or both sides think that they're the same player.
   restarted,     // It's from, or meant for, another run of one of the games. See README.md.
-  impossible,    // Its frame numbers can't have come from this match's other session.
+  impossible,    // Its frames or fingerprints can't have come from this match's other session.
 };
 
 inline constexpr std::size_t max_packet_size = 1200;
@@ -114,6 +114,12 @@ class Session {
 
   // How many local inputs the other side is known to have.
   [[nodiscard]] std::int64_t delivered_frames() const;
+
+  // The checkpoint up to which the other side is known to have this side's fingerprints, or 0.
+  [[nodiscard]] std::int64_t delivered_checkpoint() const;
+
+  // Whether the other game is known to offer no fingerprints. It's false until a packet is accepted.
+  [[nodiscard]] bool peer_lacks_fingerprints() const;
 
  private:
   struct Inner;
