@@ -1,7 +1,7 @@
-// Trades final fingerprints with the other side. They travel as inputs do: each packet carries all
-// that haven't been acknowledged. Everything here counts checkpoints, and not frames.
+// Trades final fingerprints with the other side, and compares them. They travel as inputs do: each
+// packet carries all that haven't been acknowledged. The counts here are of checkpoints.
 
-import ./fingerprint_log { Fingerprint, FingerprintLog }
+import ./fingerprint_log { Fingerprint, FingerprintLog, checkpoint_spacing }
 
 // What a packet says of fingerprints.
 pub data Batch {
@@ -15,10 +15,23 @@ pub data Batch {
 // How many final fingerprints the sender had.
 pub fn Batch.end(self) -> Int { @first + @fingerprints.size }
 
+// The first checkpoint at which the two games differ.
+pub data Drift {
+  // How many frames had been played.
+  checkpoint: Size,
+  // This side's fingerprint.
+  here: Fingerprint,
+  // The other side's.
+  there: Fingerprint,
+}
+
 pub type Comparer {
   pub readonly remote: FingerprintLog = FingerprintLog.new(),
   // How many local fingerprints the other side is known to have.
   pub readonly delivered: Size = 0,
+  // How many matched before any differed.
+  pub readonly agreed: Size = 0,
+  pub readonly drift: Drift? = none,
 }
 
 pub fn Comparer.new() -> Comparer { Comparer {} }
@@ -33,4 +46,17 @@ pub fn Comparer.learn(edit self, batch: Batch) {
 
   @remote.merge(batch.first, batch.fingerprints)
   @delivered = max(@delivered, batch.received)
+}
+
+// Compares the fingerprints that have arrived, as far as the first that differs.
+pub fn Comparer.compare(edit self, local: FingerprintLog) {
+  while @drift is none and @agreed < @remote.size {
+    here = local.at(@agreed)
+    there = @remote.at(@agreed)
+    if here == there {
+      @agreed += 1
+    } else {
+      @drift = Drift { checkpoint: (@agreed + 1) * checkpoint_spacing, here, there }
+    }
+  }
 }

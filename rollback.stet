@@ -5,7 +5,7 @@
 must only panic explicitly
 
 import clock
-import ./comparer { Batch, Comparer }
+import ./comparer { Batch, Comparer, Drift }
 import ./fight { Engine, Fight }
 import ./fingerprint_log { checkpoint_spacing, checkpoints_in }
 import ./input_log { Buttons }
@@ -117,6 +117,12 @@ export fn Session.confirmed_frames(self) -> Size { @timeline.confirmed }
 // sending packets until this covers its last frame.
 export fn Session.delivered_frames(self) -> Size { @delivered }
 
+// Returns the latest checkpoint up to which all of the two sides' fingerprints matched, or 0.
+export fn Session.agreed_frames(self) -> Size { @comparer.agreed * checkpoint_spacing }
+
+// Returns the first checkpoint whose final fingerprints differ. The session plays on regardless.
+export fn Session.drift(self) -> Drift? { @comparer.drift }
+
 // Returns the checkpoint up to which the other side is known to have this side's fingerprints,
 // or 0. Keep sending packets until this covers the checkpoint that decided the match.
 export fn Session.delivered_checkpoint(self) -> Size { @comparer.delivered * checkpoint_spacing }
@@ -177,7 +183,7 @@ export fn Session.advance(edit self, buttons: Buttons) -> Progress {
   claim Engine.step(is_replay: false).calls.size == if result is :advanced { 1 } else { 0 }
   claim before Engine.step(frame, _, is_replay) { is_replay or frame == old @frame() }
 
-  _ = @timeline.settle()
+  _ = @settle()
   if @timeline.is_too_far_ahead() { return :too_far_ahead }
   if @pacer.take_pause() { return :easing }
 
@@ -210,7 +216,12 @@ export fn Session.settle(edit self) -> Size {
   // **Each sound once.**
   claim before Engine.step(frame, _, is_replay) { is_replay and frame < old @frame() }
 
-  @timeline.settle()
+  replayed = @timeline.settle()
+
+  // The other side can't confirm a frame that this one hasn't played, and a fingerprint never comes
+  // ahead of its inputs. So this side has now confirmed each checkpoint that it has heard of.
+  @comparer.compare(@timeline.fingerprints)
+  replayed
 }
 
 // Returns the packet to send. Send one on every tick, even while waiting.

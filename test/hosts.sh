@@ -5,6 +5,7 @@ set -e
 stet build --lib c rollback.stet -o dist/c
 make --silent --jobs 4
 dist/session_test
+dist/drift_test
 dist/duel_test
 dist/limits_test
 dist/demo

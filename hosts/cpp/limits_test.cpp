@@ -5,6 +5,7 @@
 #include <cstring>
 
 #include "check.hpp"
+#include "counter.hpp"
 #include "online.hpp"
 
 using namespace rollback;
@@ -107,6 +108,32 @@ void memory_is_bounded_and_given_back() {
   CHECK(heap_in_use() - before <= allowance);
 }
 
+// Player two has a slip, so with fingerprints on both sides there's drift from then on.
+void fingerprints_never_pile_up() {
+  const auto play_long = [](auto &pair, std::int64_t slip) {
+    pair.two_game.slips[slip] = 1;
+    pair.play_with_swaps(1000);
+    const std::int64_t early = heap_in_use();
+    pair.play_with_swaps(100'000);
+    CHECK(heap_in_use() - early <= 1024);  // For what malloc keeps at hand.
+    CHECK(pair.one.packet().size() < 100 && pair.two.packet().size() < 100);
+  };
+
+  counter::Pair<counter::Engine<Game>> mixed;
+  play_long(mixed, 19);
+  for (const Session *session : {&mixed.one, &mixed.two}) {
+    CHECK(session->agreed_frames() == 0 && !session->drift());
+  }
+
+  for (const std::int64_t slip : {19, 99'999}) {
+    counter::Pair pair;
+    play_long(pair, slip);
+    for (const Session *session : {&pair.one, &pair.two}) {
+      CHECK(session->agreed_frames() == slip - 9 && session->drift().value().checkpoint == slip + 1);
+    }
+  }
+}
+
 // Makes the last four bytes the CRC-32 of the rest, as a forger could.
 duel::Packet with_right_checksum(duel::Packet datagram) {
   datagram.resize(datagram.size() - 4);
@@ -144,6 +171,7 @@ int main() {
   play(minute / 6, 1 << 20, 8, 4);
   play(minute, 4 << 10, 120, 130);
   memory_is_bounded_and_given_back();
+  fingerprints_never_pile_up();
   the_largest_datagrams_of_junk_are_refused();
   std::puts("limits_test: passed");
 }

@@ -151,6 +151,16 @@ std::int64_t Session::delivered_frames() const {
   return rollback_Session_delivered_frames(&inner().handle);
 }
 
+std::int64_t Session::agreed_frames() const {
+  return rollback_Session_agreed_frames(&inner().handle);
+}
+
+std::optional<Drift> Session::drift() const {
+  const auto drift = rollback_Session_drift(&inner().handle);
+  if (!drift.is_some) return std::nullopt;
+  return Drift{drift.value.checkpoint, drift.value.here, drift.value.there};
+}
+
 std::int64_t Session::delivered_checkpoint() const {
   return rollback_Session_delivered_checkpoint(&inner().handle);
 }

@@ -35,6 +35,14 @@ enum class BadPacket {
   impossible,    // Its frames or fingerprints can't have come from this match's other session.
 };
 
+// The first checkpoint at which the two games differ.
+struct Drift {
+  std::int64_t checkpoint;  // How many frames had been played.
+  Fingerprint here, there;  // This side's fingerprint, and the other's.
+
+  bool operator==(const Drift &) const = default;
+};
+
 inline constexpr std::size_t max_packet_size = 1200;
 
 class FingerprintedGame;
@@ -114,6 +122,14 @@ class Session {
 
   // How many local inputs the other side is known to have.
   [[nodiscard]] std::int64_t delivered_frames() const;
+
+  // The latest checkpoint up to which all of the two sides' fingerprints matched, or 0. Like `drift`,
+  // it's brought up to date by `advance` and `settle`.
+  [[nodiscard]] std::int64_t agreed_frames() const;
+
+  // The first checkpoint whose final fingerprints differ. Once there's one, it never changes, and
+  // nor does `agreed_frames`. The session plays on regardless.
+  [[nodiscard]] std::optional<Drift> drift() const;
 
   // The checkpoint up to which the other side is known to have this side's fingerprints, or 0.
   [[nodiscard]] std::int64_t delivered_checkpoint() const;
