@@ -45,7 +45,8 @@ std::string draw(const State &state) {
 }
 
 std::string news(const Machine<Screen> &machine) {
-  if (machine.is_decided()) return "final";
+  if (machine.is_decided()) return "agreed";
+  if (machine.is_void()) return "void";
   if (machine.game.just_replayed > 0) return "rewound " + std::to_string(machine.game.just_replayed);
   return machine.game.state.is_over() ? "over?" : "";
 }
@@ -82,6 +83,11 @@ int main() {
   }
 
   std::puts("");
+  if (one.is_void() || two.is_void()) {
+    std::puts("The two games drifted apart, so the match is void.");
+    return 1;
+  }
+
   for (const auto *machine : {&one, &two}) {
     report(machine == &one ? "Player 1" : "Player 2", machine->game.state);
     std::printf(" (rewinds: %d, waits: %d)\n", machine->game.rewinds, machine->stalls + machine->easings);

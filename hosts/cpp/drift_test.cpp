@@ -1,6 +1,9 @@
 // Tests that two sessions tell when their games differ, and only then.
+#include <utility>
+
 #include "check.hpp"
 #include "counter.hpp"
+#include "online.hpp"
 
 using namespace rollback;
 using counter::Pair, counter::play_until;
@@ -87,6 +90,98 @@ void one_swap_shows_that_the_other_game_offers_none() {
   CHECK(pair.one_game.times_asked == 10 && pair.two_game.times_asked == 0);
 }
 
+// Writes down each save, restore and step.
+template <class Base>
+struct Diarist : duel::BasicEngine<Base> {
+  std::vector<std::int64_t> diary;
+
+  void save(std::vector<std::uint8_t> &snapshot) noexcept override {
+    duel::BasicEngine<Base>::save(snapshot);
+    diary.push_back(-1);
+  }
+
+  void restore(std::span<const std::uint8_t> snapshot) noexcept override {
+    duel::BasicEngine<Base>::restore(snapshot);
+    diary.push_back(-2);
+    diary.insert(diary.end(), snapshot.begin(), snapshot.end());
+  }
+
+  void step(std::int64_t frame, Inputs inputs, bool is_replay) noexcept override {
+    duel::BasicEngine<Base>::step(frame, inputs, is_replay);
+    diary.insert(diary.end(), {-3, frame, inputs.one, inputs.two, is_replay});
+  }
+};
+
+// Plays a duel with fingerprints and without, side by side. Returns the frames that both agreed.
+std::int64_t check_that_comparing_is_free(const duel::Setup &setup) {
+  duel::Match<Diarist<FingerprintedGame>> match(setup);
+  duel::Match<Diarist<Game>> plain(setup);
+  while (!match.is_finished()) {
+    CHECK(match.now < 1'000'000);
+    match.tick();
+    plain.tick();
+    for (int side : {0, 1}) {
+      auto &with = match.machines[side];
+      auto &without = plain.machines[side];
+      CHECK(!with.session.drift());
+      CHECK(std::exchange(with.game.diary, {}) == std::exchange(without.game.diary, {}));
+      CHECK(with.stalls == without.stalls && with.easings == without.easings);
+      CHECK(with.session.confirmed_frames() == without.session.confirmed_frames());
+      CHECK(with.session.delivered_frames() == without.session.delivered_frames());
+    }
+  }
+
+  const duel::State truth = duel::fight_with_no_lag(setup.scripts).back();
+  for (const auto &machine : match.machines) {
+    CHECK(machine.is_decided() && machine.game.state == truth);
+    CHECK(machine.session.delivered_frames() >= truth.frames);
+  }
+
+  const auto &[one, two] = match.machines;
+  return std::min(one.session.agreed_frames(), two.session.agreed_frames());
+}
+
+void a_sound_duel_never_drifts_and_plays_as_it_would_without_fingerprints() {
+  for (unsigned seed = 0; seed < 1000; seed++) {
+    duel::Setup setup = duel::random_setup(seed);
+    check_that_comparing_is_free(setup);
+
+    setup.scripts = duel::comeback;
+    for (duel::Conditions &conditions : setup.conditions) conditions.percent_damaged = 20;
+    CHECK(check_that_comparing_is_free(setup) >= 160);
+  }
+}
+
+// A duel whose snapshot leaves out one field.
+struct Forgetful : duel::Engine {
+  void restore(std::span<const std::uint8_t> snapshot) noexcept override {
+    const int stun = state.fighters[0].stun;
+    duel::Engine::restore(snapshot);
+    state.fighters[0].stun = stun;
+  }
+};
+
+void a_duel_with_a_bad_snapshot_ends_alike_or_is_void_on_both_sides() {
+  int voided = 0;
+  for (unsigned seed = 0; seed < 1000; seed++) {
+    duel::Match<Forgetful> match(duel::random_setup(seed));
+    for (; !match.is_finished(); match.tick()) CHECK(match.now < 1'000'000);
+
+    const auto &[one, two] = match.machines;
+    CHECK(one.is_void() == two.is_void());
+    if (one.is_void()) {
+      const auto [checkpoint, here, there] = *one.session.drift();
+      CHECK(two.session.drift() == (Drift{checkpoint, there, here}));
+      voided++;
+    } else {
+      CHECK(one.game.state == two.game.state);
+    }
+  }
+
+  std::printf("With a field left out of the snapshot, %d of 1000 duels were void.\n", voided);
+  CHECK(100 < voided && voided < 900);
+}
+
 }  // namespace
 
 int main() {
@@ -95,5 +190,7 @@ int main() {
   a_difference_that_heals_is_only_seen_if_it_spans_a_checkpoint();
   one_packet_brings_the_longest_backlog();
   one_swap_shows_that_the_other_game_offers_none();
+  a_sound_duel_never_drifts_and_plays_as_it_would_without_fingerprints();
+  a_duel_with_a_bad_snapshot_ends_alike_or_is_void_on_both_sides();
   std::puts("drift_test: passed");
 }

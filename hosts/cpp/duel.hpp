@@ -3,6 +3,7 @@
 
 #include <algorithm>
 #include <array>
+#include <bit>
 #include <cstring>
 #include <type_traits>
 
@@ -83,8 +84,9 @@ struct State {
 
 static_assert(std::has_unique_object_representations_v<State>);
 
-// The three methods that the library needs.
-struct Engine : rollback::Game {
+// The methods that the library calls. With rollback::Game as its base, it offers no fingerprints.
+template <class Base>
+struct BasicEngine : Base {
   State state;
 
   void save(std::vector<std::uint8_t> &snapshot) noexcept override {
@@ -97,7 +99,18 @@ struct Engine : rollback::Game {
   }
 
   void step(std::int64_t, rollback::Inputs inputs, bool) noexcept override { state.step(inputs); }
+
+  // FNV-1a, a field at a time, so that it's the same whatever a machine's byte order.
+  rollback::Fingerprint fingerprint() noexcept {
+    rollback::Fingerprint hash = 2'166'136'261;
+    for (const int field : std::bit_cast<std::array<int, sizeof state / sizeof(int)>>(state)) {
+      hash = (hash ^ field) * 16'777'619;
+    }
+    return hash;
+  }
 };
+
+using Engine = BasicEngine<rollback::FingerprintedGame>;
 
 // A player's moves in order, each held for some frames. After the last one, the player rests.
 struct Move {

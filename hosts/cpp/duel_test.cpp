@@ -129,26 +129,6 @@ void a_damaged_packet_is_no_worse_than_a_lost_one() {
   }
 }
 
-Setup random_setup(unsigned seed) {
-  std::mt19937 random(seed);
-  const auto below = [&](int limit) { return static_cast<int>(random() % limit); };
-  const Buttons moves[] = {rest, forward, forward, back, slash, slash | forward, parry};
-
-  Setup setup = {.scripts = {}, .late_start = below(40), .seed = seed};
-  for (int side : {0, 1}) {
-    const int longest_hold = 1 + below(30);
-    for (int count = 0; count < 200; count++) {
-      setup.scripts[side].push_back({moves[below(std::size(moves))], 1 + below(longest_hold)});
-    }
-
-    const int outage_from = below(300);
-    setup.conditions[side] = {below(15), below(20), below(80), below(30), outage_from,
-                              outage_from + below(200)};
-    setup.max_rollback[side] = std::array{1, 2, 8, 30, 120}[below(5)];
-  }
-  return setup;
-}
-
 void random_duels_over_random_links_end_as_with_no_lag() {
   int rewinds = 0, longest_rewind = 0, endings_undone = 0;
   for (unsigned seed = 0; seed < 1000; seed++) {

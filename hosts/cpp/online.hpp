@@ -54,10 +54,12 @@ class Link {
 
   int below(int limit) { return random_() % limit; }
 
+  // This has its own generator, so that a packet's size has no say in what becomes of later ones.
   Packet damage(Packet packet) {
+    std::minstd_rand random(random_());
     std::set<int> places;  // No place twice, or one change could undo another.
-    for (int count = 1 + below(3); count > 0; count--) places.insert(below(packet.size()));
-    for (const int at : places) packet[at] ^= 1 + below(255);
+    for (int count = 1 + random() % 3; count > 0; count--) places.insert(random() % packet.size());
+    for (const int at : places) packet[at] ^= 1 + random() % 255;
     return packet;
   }
 
@@ -77,24 +79,28 @@ struct Machine {
 
   Machine(rollback::Config config, Script moves) : session(config, game), script(std::move(moves)) {}
 
-  // A last blow on the screen may rest on a guess. It only counts once its frame is confirmed.
+  // A last blow on the screen may rest on a guess, or on a bug. It only counts once it's agreed.
   bool is_decided() const {
-    return game.state.is_over() && session.confirmed_frames() >= game.state.frames;
+    return game.state.is_over() && session.agreed_frames() >= game.state.frames;
   }
 
-  // The other side needs this one's inputs to reach the same verdict.
-  bool may_leave() const { return is_decided() && session.delivered_frames() >= game.state.frames; }
+  bool is_void() const { return !is_decided() && session.drift(); }
+
+  // The other side needs this one's fingerprints to reach the same verdict.
+  bool may_leave() const {
+    if (is_void()) return session.delivered_checkpoint() >= session.drift()->checkpoint;
+    return is_decided() && session.delivered_checkpoint() >= game.state.frames;
+  }
 
   void tick(int now, Link &incoming, Link &outgoing) {
     while (const auto packet = incoming.arrival(now)) {
       if (const auto reason = session.receive(*packet)) refused[*reason].push_back(*packet);
     }
 
-    if (!is_decided()) {
-      const rollback::Progress progress = session.advance(buttons_at(script, session.frame()));
-      stalls += progress == rollback::Progress::too_far_ahead;
-      easings += progress == rollback::Progress::easing;
-    }
+    // It plays on after the last blow, which can't be agreed until the next checkpoint.
+    const rollback::Progress progress = session.advance(buttons_at(script, session.frame()));
+    stalls += progress == rollback::Progress::too_far_ahead;
+    easings += progress == rollback::Progress::easing;
 
     outgoing.send(now, session.packet());
   }
@@ -107,6 +113,26 @@ struct Setup {
   int late_start = 0;  // How many ticks after player one player two begins.
   unsigned seed = 1;
 };
+
+inline Setup random_setup(unsigned seed) {
+  std::mt19937 random(seed);
+  const auto below = [&](int limit) { return static_cast<int>(random() % limit); };
+  const Buttons moves[] = {rest, forward, forward, back, slash, slash | forward, parry};
+
+  Setup setup = {.scripts = {}, .late_start = below(40), .seed = seed};
+  for (int side : {0, 1}) {
+    const int longest_hold = 1 + below(30);
+    for (int count = 0; count < 200; count++) {
+      setup.scripts[side].push_back({moves[below(std::size(moves))], 1 + below(longest_hold)});
+    }
+
+    const int outage_from = below(300);
+    setup.conditions[side] = {below(15), below(20), below(80), below(30), outage_from,
+                              outage_from + below(200)};
+    setup.max_rollback[side] = std::array{1, 2, 8, 30, 120}[below(5)];
+  }
+  return setup;
+}
 
 template <class Game>
 struct Match {
