@@ -45,6 +45,15 @@ struct State {
     return fighters[0].health == 0 || fighters[1].health == 0 || frames == time_limit;
   }
 
+  // FNV-1a, a field at a time, so that it's the same whatever a machine's byte order.
+  std::uint32_t hash() const {
+    std::uint32_t mixed = 2'166'136'261;
+    for (const int field : std::bit_cast<std::array<int, sizeof(State) / sizeof(int)>>(*this)) {
+      mixed = (mixed ^ field) * 16'777'619;
+    }
+    return mixed;
+  }
+
   void step(rollback::Inputs inputs) {
     if (is_over()) return;
     frames++;
@@ -100,14 +109,7 @@ struct BasicEngine : Base {
 
   void step(std::int64_t, rollback::Inputs inputs, bool) noexcept override { state.step(inputs); }
 
-  // FNV-1a, a field at a time, so that it's the same whatever a machine's byte order.
-  rollback::Fingerprint fingerprint() noexcept {
-    rollback::Fingerprint hash = 2'166'136'261;
-    for (const int field : std::bit_cast<std::array<int, sizeof state / sizeof(int)>>(state)) {
-      hash = (hash ^ field) * 16'777'619;
-    }
-    return hash;
-  }
+  rollback::Fingerprint fingerprint() noexcept { return state.hash(); }
 };
 
 using Engine = BasicEngine<rollback::FingerprintedGame>;

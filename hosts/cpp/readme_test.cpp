@@ -9,15 +9,18 @@
 // What one player saw and heard.
 struct Screen {
   duel::Script script;
+  std::int64_t drifts_at = INT64_MAX;  // From this checkpoint on, its fingerprints are wrong.
   std::int64_t frames_heard = 0;  // The frames that weren't muted.
   int draws = 0, waits = 0, strays = 0, endings_undone = 0;
   std::optional<duel::State> announced = {};
+  bool is_void = false;
 };
 
 thread_local Screen *screen;
 
 struct World {
   duel::State state;
+  std::int64_t frames_played = 0;
 
   void write(std::vector<std::uint8_t> &snapshot) const {
     snapshot.resize(sizeof state);
@@ -33,7 +36,10 @@ struct World {
   void update(std::int64_t frame, rollback::Buttons one, rollback::Buttons two, bool is_muted) {
     if (!is_muted) CHECK(frame == screen->frames_heard++);
     state.step({one, two});
+    frames_played = frame + 1;
   }
+
+  std::uint32_t hash() const { return state.hash() + (frames_played >= screen->drifts_at); }
 
   bool is_over() const { return state.is_over(); }
   std::int64_t last_blow_frame() const { return state.frames - 1; }
@@ -43,6 +49,7 @@ struct World {
     screen->announced = state;
   }
 
+  void show_void() { screen->is_void = true; }
   void show_waiting() { screen->waits++; }
   void draw() { screen->draws++; }
 };
@@ -74,9 +81,11 @@ struct Socket {
 
 namespace {
 
-// Plays the comeback, and expects both sides to announce the ending that it has with no lag.
-std::array<Screen, 2> play_the_comeback(duel::Conditions from_one, duel::Conditions from_two) {
-  std::array screens = {Screen{duel::comeback[0]}, Screen{duel::comeback[1]}};
+// Plays the comeback, and expects both sides to announce the ending that it has with no lag. But if
+// they drift by checkpoint 160, which covers the last blow, then both have to void the match.
+std::array<Screen, 2> play_the_comeback(duel::Conditions from_one, duel::Conditions from_two,
+                                        std::int64_t drifts_at = INT64_MAX) {
+  std::array screens = {Screen{duel::comeback[0]}, Screen{duel::comeback[1], drifts_at}};
   duel::Link links[] = {{from_one, 1}, {from_two, 2}};
   std::binary_semaphore turns[] = {std::binary_semaphore(1), std::binary_semaphore(0)};
   const auto play_side = [&](int side) {
@@ -90,7 +99,9 @@ std::array<Screen, 2> play_the_comeback(duel::Conditions from_one, duel::Conditi
   two.join();
 
   for (const Screen &seen : screens) {
-    CHECK(seen.announced == duel::fight_with_no_lag(duel::comeback).back());
+    CHECK(seen.is_void == (drifts_at <= 160));
+    if (seen.is_void) CHECK(!seen.announced);
+    else CHECK(seen.announced == duel::fight_with_no_lag(duel::comeback).back());
     CHECK(seen.draws == ticks && seen.strays == 0);
   }
   return screens;
@@ -118,10 +129,20 @@ void an_outage_is_shown_and_waited_out() {
   }
 }
 
+void drift_voids_the_match_unless_the_last_blow_was_agreed() {
+  for (const int checkpoint : {10, 90, 150, 160, 170}) {
+    for (int delay = 1; delay <= 12; delay++) {
+      const duel::Conditions bad = {.delay = delay, .jitter = 3, .percent_lost = 50};
+      play_the_comeback(bad, bad, checkpoint);
+    }
+  }
+}
+
 }  // namespace
 
 int main() {
   a_win_on_a_wrong_guess_is_never_announced();
   an_outage_is_shown_and_waited_out();
+  drift_voids_the_match_unless_the_last_blow_was_agreed();
   std::puts("readme_test: passed");
 }
