@@ -11,11 +11,12 @@ import ./fingerprint_log { checkpoint_spacing, checkpoints_in }
 import ./input_log { Buttons }
 import ./pacer { Pacer, pause_spacing }
 import ./packet { Packet, SessionId }
+import ./rehearsal { Rehearsal }
 import ./ring_log { RingLog }
 import ./timeline { MaxRollback, Player, Timeline, max_lead }
 
-// Only these two exports reach the engine, and only through Fight, which keeps track of its state.
-claim never uses Engine except [Session.advance, Session.settle]
+// Only these exports reach the engine, and only through Fight, which keeps track of its state.
+claim never uses Engine except [Session.advance, Session.settle, Rehearsal.advance]
 claim never uses Engine.step except [Fight.step]
 claim never uses Engine.restore except [Fight.restore]
 claim never uses Engine.fingerprint except [Fight.fingerprint]

@@ -13,7 +13,7 @@ using namespace rollback;
 namespace {
 
 // A game of any size, whose state is a hash of all its inputs, kept at both ends of the snapshot.
-struct Ballast : Game {
+struct Ballast : FingerprintedGame {
   std::size_t snapshot_size;
   std::uint64_t hash = 0;
 
@@ -34,6 +34,8 @@ struct Ballast : Game {
   void step(std::int64_t, Inputs inputs, bool) noexcept override {
     hash = (hash * 1'000'003 + inputs.one) * 1'000'003 + inputs.two;
   }
+
+  Fingerprint fingerprint() noexcept override { return hash; }
 };
 
 // These use all 32 bits and change on every frame, so every guess is wrong.
@@ -69,6 +71,7 @@ void play(std::int64_t frames, std::size_t snapshot_size, int max_rollback, int 
     no_lag.step(frame, {mashing(0, frame), mashing(1, frame)}, false);
   }
   CHECK(games[0].hash == no_lag.hash && games[1].hash == no_lag.hash);
+  CHECK(!sessions[0].drift() && !sessions[1].drift());
   CHECK(largest_packet <= max_packet_size);
   std::printf("%8lld frames, %7zu-byte snapshots, max_rollback %3d: %7.1f us a tick, packets to %zu bytes\n",
               static_cast<long long>(frames), snapshot_size, max_rollback, taken.count() / now / 2,
@@ -104,6 +107,22 @@ void memory_is_bounded_and_given_back() {
       const std::int64_t held = heap_in_use() - before;
       CHECK(for_snapshots <= held && held <= for_snapshots + allowance);
     }
+  }
+  CHECK(heap_in_use() - before <= allowance);
+}
+
+void a_rehearsal_holds_one_snapshot_for_each_frame_of_its_depth() {
+  constexpr int snapshot_size = 32 << 10, allowance = snapshot_size - 1;
+  const std::int64_t before = heap_in_use();
+  for (const int depth : {1, 120}) {
+    Ballast game(snapshot_size);
+    Rehearsal rehearsal(depth, game);
+    for (int frame = 0; frame < 100'000; frame++) {
+      CHECK(!rehearsal.advance({mashing(0, frame), mashing(1, frame)}));
+    }
+
+    // There's also the buffer that the game saves into.
+    CHECK(heap_in_use() - before <= (depth + 1) * snapshot_size + allowance);
   }
   CHECK(heap_in_use() - before <= allowance);
 }
@@ -171,6 +190,7 @@ int main() {
   play(minute / 6, 1 << 20, 8, 4);
   play(minute, 4 << 10, 120, 130);
   memory_is_bounded_and_given_back();
+  a_rehearsal_holds_one_snapshot_for_each_frame_of_its_depth();
   fingerprints_never_pile_up();
   the_largest_datagrams_of_junk_are_refused();
   std::puts("limits_test: passed");

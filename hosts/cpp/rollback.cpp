@@ -8,7 +8,7 @@
 
 namespace {
 
-// Where one session's callbacks go.
+// Where one session's or rehearsal's callbacks go.
 struct Callee {
   rollback::Game &game;
   rollback::FingerprintedGame *const fingerprinted = fingerprints_of(game);
@@ -167,6 +167,40 @@ std::int64_t Session::delivered_checkpoint() const {
 
 bool Session::peer_lacks_fingerprints() const {
   return rollback_Session_peer_lacks_fingerprints(&inner().handle);
+}
+
+struct [[gnu::visibility("hidden")]] Rehearsal::Inner {
+  Callee callee;
+  rollback_Rehearsal handle = {};
+};
+
+Rehearsal::Inner &Rehearsal::inner() const {
+  if (!inner_->callee.is_in_call) return *inner_;
+  std::fputs("rollback: a Game called the Rehearsal that was calling it\n", stderr);
+  std::abort();
+}
+
+Rehearsal::Rehearsal(int depth, Game &game) : inner_(new Inner{{game}}) {
+  if (depth < 1 || depth > rollback_max_lead) {
+    throw std::invalid_argument("rollback: depth has to be from 1 to 120");
+  }
+
+  if (!inner().callee.fingerprinted) {
+    throw std::invalid_argument("rollback: a Rehearsal needs a FingerprintedGame");
+  }
+
+  rollback_Rehearsal_new(depth, &inner().handle);
+}
+
+Rehearsal::~Rehearsal() { rollback_drop_Rehearsal(&inner().handle); }
+
+std::optional<Mismatch> Rehearsal::advance(Inputs inputs) {
+  auto &[callee, handle] = inner();
+  const Call call(callee);
+  const rollback_Inputs plain = {.one = inputs.one, .two = inputs.two};
+  const auto mismatch = rollback_Rehearsal_advance(&handle, &plain);
+  if (!mismatch.is_some) return std::nullopt;
+  return Mismatch{mismatch.value.frame, mismatch.value.first, mismatch.value.replayed};
 }
 
 }  // namespace rollback

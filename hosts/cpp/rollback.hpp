@@ -43,13 +43,21 @@ struct Drift {
   bool operator==(const Drift &) const = default;
 };
 
+// A frame that came out differently when a Rehearsal replayed it.
+struct Mismatch {
+  std::int64_t frame;           // The first frame is 0.
+  Fingerprint first, replayed;  // The fingerprint after its first play, and after its replay.
+
+  bool operator==(const Mismatch &) const = default;
+};
+
 inline constexpr std::size_t max_packet_size = 1200;
 
 class FingerprintedGame;
 
 // Your engine. Its state must depend only on the inputs that it has been stepped with, in the same
-// way on both machines. These methods mustn't call the Session that's calling them. They may yield
-// their fiber, and be resumed on any thread.
+// way on both machines. These methods mustn't call the Session or Rehearsal that's calling them.
+// They may yield their fiber, and be resumed on any thread.
 class Game {
  public:
   virtual ~Game() = default;
@@ -74,7 +82,8 @@ class FingerprintedGame : public Game {
  public:
   // Returns a number for the present state, which has to be the same on both machines. Leave out
   // whatever may differ, such as sparks and the camera. A Session asks each time that a step brings
-  // the game to a checkpoint, which is after 10 frames, 20, 30 and so on.
+  // the game to a checkpoint, which is after 10 frames, 20, 30 and so on. A Rehearsal asks after
+  // every step.
   virtual Fingerprint fingerprint() noexcept = 0;
 
  private:
@@ -136,6 +145,28 @@ class Session {
 
   // Whether the other game is known to offer no fingerprints. It's false until a packet is accepted.
   [[nodiscard]] bool peer_lacks_fingerprints() const;
+
+ private:
+  struct Inner;
+  Inner &inner() const;
+
+  std::unique_ptr<Inner> inner_;
+};
+
+// Finds a game's rewinding bugs on one machine, with no link. Use it from one thread at a time.
+class Rehearsal {
+ public:
+  // The game has to be at frame 0, and to outlive the rehearsal. Throws std::invalid_argument unless
+  // `depth` is from 1 to 120, and the game is a FingerprintedGame.
+  Rehearsal(int depth, Game &game);
+  ~Rehearsal();
+  Rehearsal(const Rehearsal &) = delete;
+  Rehearsal &operator=(const Rehearsal &) = delete;
+
+  // Plays one new frame, goes back by `depth` frames or to the start, and replays them. At the first
+  // that differs from its first play, it stops and leaves the game in the state that differed. Later
+  // calls return the same report, and don't call the game.
+  [[nodiscard]] std::optional<Mismatch> advance(Inputs inputs);
 
  private:
   struct Inner;

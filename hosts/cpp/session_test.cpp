@@ -224,6 +224,19 @@ void a_game_that_calls_its_own_session_aborts() {
   CHECK(aborts_in_a_step([](Session &own) { own.~Session(); }));
 }
 
+void a_game_that_calls_its_own_rehearsal_aborts() {
+  const auto rehearse = [](bool calls_back) {
+    Tape game;
+    Rehearsal rehearsal(3, game);
+    game.on_fingerprint = [&] {
+      if (std::exchange(calls_back, false)) (void)rehearsal.advance({1, 2});
+    };
+    CHECK(!rehearsal.advance({1, 2}));
+  };
+  CHECK(!aborts_in_a_step([&](Session &) { rehearse(false); }));
+  CHECK(aborts_in_a_step([&](Session &) { rehearse(true); }));
+}
+
 void matches_on_different_threads_keep_apart() {
   std::vector<std::jthread> threads;
   for (std::uint8_t id = 1; id <= 4; id++) {
@@ -329,6 +342,7 @@ int main() {
   a_bad_config_throws();
   a_game_may_drive_another_session();
   a_game_that_calls_its_own_session_aborts();
+  a_game_that_calls_its_own_rehearsal_aborts();
   matches_on_different_threads_keep_apart();
   each_game_gets_its_own_fight_however_fibers_are_scheduled();
   a_step_may_yield_to_another_match();

@@ -1,0 +1,116 @@
+// Rehearses sound engines and broken ones.
+#include <climits>
+#include <stdexcept>
+#include <string>
+
+#include "check.hpp"
+#include "counter.hpp"
+#include "duel.hpp"
+
+using namespace rollback;
+
+namespace {
+
+// Writes down the frames that it steps, with an r for a replay.
+struct Narrator : counter::Engine<> {
+  std::string steps;
+
+  void step(std::int64_t frame, Inputs inputs, bool is_replay) noexcept override {
+    CHECK(inputs.one == 1 && inputs.two == 2);
+    Engine::step(frame, inputs, is_replay);
+    steps += is_replay ? " r" : " ";
+    steps += std::to_string(frame);
+  }
+};
+
+void each_call_plays_a_frame_and_replays_the_latest() {
+  Narrator game;
+  Rehearsal rehearsal(3, game);
+  for (int call = 0; call < 5; call++) {
+    CHECK(!rehearsal.advance({1, 2}));
+    game.steps += ";";
+  }
+
+  CHECK(game.steps == " 0 r0; 1 r0 r1; 2 r0 r1 r2; 3 r1 r2 r3; 4 r2 r3 r4;");
+  CHECK(game.count == 15);
+}
+
+void the_duel_rehearses_to_its_end() {
+  const auto &[one, two] = duel::comeback;
+  const std::vector<duel::State> truth = duel::fight_with_no_lag(duel::comeback);
+  for (const int depth : {1, 8, 120}) {
+    duel::Engine game;
+    Rehearsal rehearsal(depth, game);
+    for (int frame = 0; frame < std::ssize(truth); frame++) {
+      CHECK(!rehearsal.advance({duel::buttons_at(one, frame), duel::buttons_at(two, frame)}));
+      CHECK(game.state == truth[frame]);
+    }
+  }
+}
+
+// Its snapshot leaves out the bonus.
+struct BonusCounter : counter::Engine<> {
+  std::uint32_t bonus = 0;
+  int calls = 0;
+
+  void save(std::vector<std::uint8_t> &snapshot) noexcept override {
+    calls++;
+    Engine::save(snapshot);
+  }
+
+  void restore(std::span<const std::uint8_t> snapshot) noexcept override {
+    calls++;
+    Engine::restore(snapshot);
+  }
+
+  void step(std::int64_t frame, Inputs inputs, bool is_replay) noexcept override {
+    calls++;
+    Engine::step(frame, inputs, is_replay);
+    count += bonus;
+    if (frame == 5) bonus = 1;
+  }
+};
+
+void check_the_bonus_is_found(int depth, Mismatch expected) {
+  BonusCounter game;
+  Rehearsal rehearsal(depth, game);
+  for (int call = 0; call < 5; call++) CHECK(!rehearsal.advance({1, 2}));
+  CHECK(rehearsal.advance({1, 2}) == expected && game.count == expected.replayed);
+
+  game.calls = game.times_asked = 0;
+  CHECK(rehearsal.advance({1, 2}) == expected && game.calls == 0 && game.times_asked == 0);
+}
+
+void a_field_that_the_snapshot_leaves_out_is_found() {
+  check_the_bonus_is_found(3, {.frame = 3, .first = 12, .replayed = 13});
+  check_the_bonus_is_found(1, {.frame = 5, .first = 18, .replayed = 19});
+}
+
+bool is_accepted(int depth, Game &&game) {
+  try {
+    Rehearsal rehearsal(depth, game);
+    return true;
+  } catch (const std::invalid_argument &) {
+    return false;
+  }
+}
+
+void a_bad_depth_or_a_game_without_fingerprints_throws() {
+  std::vector<int> depths = {INT_MIN, 1 << 16, INT_MAX};
+  for (int depth = -260; depth <= 260; depth++) depths.push_back(depth);
+
+  for (const int depth : depths) {
+    CHECK(is_accepted(depth, counter::Engine<>()) == (1 <= depth && depth <= 120));
+    CHECK(!is_accepted(depth, counter::Engine<Game>()));
+  }
+}
+
+}  // namespace
+
+int main() {
+  each_call_plays_a_frame_and_replays_the_latest();
+  the_duel_rehearses_to_its_end();
+  a_field_that_the_snapshot_leaves_out_is_found();
+  a_bad_depth_or_a_game_without_fingerprints_throws();
+  std::puts("rehearsal_test: passed");
+}
