@@ -1,7 +1,7 @@
 // Trades final fingerprints with the other side, and compares them. They travel as inputs do: each
 // packet carries all that haven't been acknowledged. The counts here are of checkpoints.
 
-import ./fingerprint_log { Fingerprint, FingerprintLog, checkpoint_spacing }
+import ./fingerprint_log { Fingerprint, FingerprintLog, capacity, checkpoint_spacing }
 
 // What a packet says of fingerprints.
 pub data Batch {
@@ -33,10 +33,13 @@ pub type Comparer {
   pub readonly agreed: Size = 0,
   pub readonly drift: Drift? = none,
 }
+  claim @agreed <= @remote.size
 
 pub fn Comparer.new() -> Comparer { Comparer {} }
 
 pub fn Comparer.outgoing(self, local: FingerprintLog) -> Batch {
+  require local.size - capacity <= @delivered <= local.size
+
   Batch { received: @remote.size, first: @delivered, fingerprints: local.since(@delivered) }
 }
 
@@ -48,8 +51,16 @@ pub fn Comparer.learn(edit self, batch: Batch) {
   @delivered = max(@delivered, batch.received)
 }
 
+// Whether there's nothing left to compare.
+pub fn Comparer.is_up_to_date(self) -> Bool { @drift is not none or @agreed == @remote.size }
+
 // Compares the fingerprints that have arrived, as far as the first that differs.
 pub fn Comparer.compare(edit self, local: FingerprintLog) {
+  require @remote.size <= local.size <= Size.largest() / checkpoint_spacing
+  require @is_up_to_date() or local.size - capacity <= @agreed
+  claim @agreed >= old @agreed
+  claim @is_up_to_date()
+
   while @drift is none and @agreed < @remote.size {
     here = local.at(@agreed)
     there = @remote.at(@agreed)

@@ -8,8 +8,11 @@ pub type Fingerprint = u32
 // There's a checkpoint after every this many frames.
 pub const checkpoint_spacing = 10
 
-// The first entry is checkpoint 10's. At most 24 are ever still to be delivered or compared.
-pub type FingerprintLog = RingLog<32>
+// How many of the latest a log remembers. At most 24 are ever still to be delivered or compared.
+pub const capacity = 32
+
+// The first entry is checkpoint 10's.
+pub type FingerprintLog = RingLog<capacity>
 
 // How many checkpoints have been reached once `frames` frames have been played.
 pub fn checkpoints_in(frames: Size) -> Size { frames / checkpoint_spacing }

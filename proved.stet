@@ -2,13 +2,14 @@
 // link that may deliver any packet that was ever sent, at any time, as often as it likes or never.
 // None of this is in the built library.
 
+import ./fingerprint_log { Fingerprint }
 import ./input_log { Buttons }
 import ./packet { Packet }
 import ./rollback { BadPacket, Config, Session }
-import ./timeline { MaxRollback, max_lead }
+import ./timeline { max_lead }
 
-// `played` and `heard` are how many frames the sender had of its own inputs and of the other's.
-type Sent { datagram: List<u8>, packet: Packet, played: Size, heard: Size }
+// The counts are how many frames the sender had of its own inputs, of the other's, and confirmed.
+type Sent { datagram: List<u8>, packet: Packet, played: Size, heard: Size, confirmed: Size }
 
 type Side { session: Session, sent: List<Sent> = [] }
 
@@ -18,6 +19,7 @@ fn Side.send(edit self) {
     packet: @session.outgoing(),
     played: @session.frame(),
     heard: @session.timeline.remote.size,
+    confirmed: @session.confirmed_frames(),
   }
 
   @sent.push(sent)
@@ -29,6 +31,8 @@ pub type Match { here: Side, there: Side }
   claim @here.session.timeline.player != @there.session.timeline.player
   claim is_heard_truly(@here, @there.session)
   claim is_heard_truly(@there, @here.session)
+  claim are_fingerprints_heard_truly(@here, @there.session)
+  claim are_fingerprints_heard_truly(@there, @here.session)
 
 spec fn pressed(session: Session) -> [Buttons] { session.timeline.local.all }
 
@@ -61,9 +65,40 @@ spec fn is_from(sent: Packet, session: Session) -> Bool {
     and sent.inputs == pressed(session)[sent.first..end]
 }
 
-pub fn Match.new(match_id: u64, for_one: MaxRollback, for_two: MaxRollback) -> Match {
-  one = Session.new(Config { match_id, player: :one, max_rollback: for_one })
-  two = Session.new(Config { match_id, player: :two, max_rollback: for_two })
+spec fn own_fingerprints(session: Session) -> [Fingerprint] { session.timeline.fingerprints.all }
+
+spec fn heard_fingerprints(session: Session) -> [Fingerprint] { session.comparer.remote.all }
+
+// Whether the fingerprints that the listener has, or that are on their way, are the speaker's final
+// ones, and the listener is right about whether there are any.
+spec fn are_fingerprints_heard_truly(speaker: Side, listener: Session) -> Bool {
+  count = heard_fingerprints(listener).size
+  offers = speaker.session.timeline.offers_fingerprints
+  (listener.peer_offers else offers) == offers
+    and speaker.session.comparer.delivered <= count <= own_fingerprints(speaker.session).size
+    and heard_fingerprints(listener) == own_fingerprints(speaker.session)[..count]
+    and every sent in speaker.sent {
+      (sent.packet.batch is not none) == offers
+        and (not listener.timeline.offers_fingerprints or has_true_batch(sent, speaker.session))
+    }
+}
+
+// Whether a packet's batch, if it has one, is true of a session. That too stays true.
+spec fn has_true_batch(sent: Sent, session: Session) -> Bool {
+  batch = sent.packet.batch else return true
+  end = batch.first + batch.fingerprints.size
+  batch.first <= session.comparer.delivered
+    and sent.played / 10 - 24 <= batch.received <= heard_fingerprints(session).size
+    and sent.played - max_lead <= sent.confirmed <= min(sent.played, sent.heard)
+    and end == sent.confirmed / 10
+    and end <= own_fingerprints(session).size
+    and batch.fingerprints == own_fingerprints(session)[batch.first..end]
+}
+
+// Either side may have any limit, and may offer fingerprints or not.
+pub fn Match.new(for_one: Config, for_two: Config) -> Match {
+  one = Session.new(Config { ..for_one, player: :one })
+  two = Session.new(Config { ..for_two, match_id: for_one.match_id, player: :two })
   Match { here: Side { session: one }, there: Side { session: two } }
 }
 

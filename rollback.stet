@@ -76,8 +76,23 @@ pub type Session {
   claim @delivered <= @timeline.local.size
   // This keeps the inputs that are still to be delivered inside the log.
   claim @timeline.remote.size <= @delivered + max_lead
+  claim if @peer_offers is none { @timeline.remote.size == 0 }
+  claim @comparer.delivered <= @timeline.fingerprints.size
+  // A fingerprint never comes ahead of either player's inputs.
+  claim @comparer.remote.size * 10 <= min(@timeline.local.size, @timeline.remote.size)
+  // These keep the fingerprints that are still to be delivered or compared inside the logs.
+  claim if @is_comparing() {
+    @timeline.remote.size / 10 <= @comparer.remote.size + 12
+      and @timeline.remote.size / 10 <= @comparer.delivered + 24
+      and (@comparer.drift is not none or @timeline.local.size / 10 <= @comparer.agreed + 24)
+  } else {
+    @comparer.remote.size == 0 and @comparer.delivered == 0
+  }
   // **Final is final.**
   claim every method { @confirmed_frames() >= old @confirmed_frames() }
+  claim every method {
+    (old @timeline.fingerprints.all).is_prefix_of(@timeline.fingerprints.all)
+  }
   // Nothing brings a pause for easing forward.
   claim every method { @earliest_pause() >= old @earliest_pause() }
   // What was chosen at the start never changes.
@@ -330,6 +345,8 @@ fn Session.refusal(self, incoming: Packet) -> BadPacket? {
 }
 
 fn Session.batch_fits(self, incoming: Packet) -> Bool {
+  claim result == @could_have_batch(incoming)
+
   if @peer_offers is some(offers) and offers != (incoming.batch is not none) { return false }
   if not @timeline.offers_fingerprints { return true }
   batch = incoming.batch else return true

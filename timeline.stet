@@ -42,6 +42,11 @@ pub type Timeline {
   claim every frame in 0..@confirmed { @was_played_with(frame, @remote.all[frame]) }
   claim every at, guess in @guesses { @was_played_with(@confirmed + at, guess.buttons) }
   claim every at, guess in @guesses { guess.snapshot.history == @fight.history[..@confirmed + at] }
+  claim @fingerprints.size == if @offers_fingerprints { @confirmed / 10 } else { 0 }
+  claim @fingerprints.size + @provisional.size
+    == if @offers_fingerprints { @fight.frame / 10 } else { 0 }
+  // A final fingerprint is never replaced.
+  claim every method { (old @fingerprints.all).is_prefix_of(@fingerprints.all) }
 
 // Whether a frame was last played with the local player's real input, and `theirs` for the other.
 pub spec fn Timeline.was_played_with(self, frame: Int, theirs: Buttons) -> Bool {
@@ -101,6 +106,7 @@ pub fn Timeline.settle(edit self) -> Size {
   proved require @fight.frame == @local.size
   claim @is_settled() and @fight.frame == @local.size
   claim @confirmed >= old @confirmed
+  claim never panics
 
   // **No needless rewind.**
   spec start = old self
