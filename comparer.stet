@@ -51,6 +51,19 @@ pub fn Comparer.learn(edit self, batch: Batch) {
   @delivered = max(@delivered, batch.received)
 }
 
+// Whether the two sides' fingerprints match as far as `agreed`, and any drift is the next pair,
+// which differ.
+pub spec fn Comparer.is_right_about(self, local: [Fingerprint]) -> Bool {
+  both = min(local.size, @remote.all.size)
+  if @agreed > both or local[..@agreed] != @remote.all[..@agreed] { return false }
+  drift = @drift else return true
+  @agreed < both
+    and drift.checkpoint == (@agreed + 1) * 10
+    and drift.here == local[@agreed]
+    and drift.there == @remote.all[@agreed]
+    and drift.here != drift.there
+}
+
 // Whether there's nothing left to compare.
 pub fn Comparer.is_up_to_date(self) -> Bool { @drift is not none or @agreed == @remote.size }
 
@@ -58,10 +71,14 @@ pub fn Comparer.is_up_to_date(self) -> Bool { @drift is not none or @agreed == @
 pub fn Comparer.compare(edit self, local: FingerprintLog) {
   require @remote.size <= local.size <= Size.largest() / checkpoint_spacing
   require @is_up_to_date() or local.size - capacity <= @agreed
+  proved require @is_right_about(local.all)
+  claim @is_right_about(local.all) and @is_up_to_date()
   claim @agreed >= old @agreed
-  claim @is_up_to_date()
+  claim if old @drift is not none { identical(self, old self) }
 
   while @drift is none and @agreed < @remote.size {
+    invariant @is_right_about(local.all)
+
     here = local.at(@agreed)
     there = @remote.at(@agreed)
     if here == there {

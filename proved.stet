@@ -123,6 +123,11 @@ pub fn Match.deliver(edit self, which: Size) {
   claim heard(@here.session).size == max(heard(old @here.session).size, sent.played)
   claim @here.session.delivered_frames() == max(old @here.session.delivered_frames(), sent.heard)
 
+  // It also brings every fingerprint that was final by then.
+  claim if @both_offer() {
+    heard_fingerprints(@here.session).size >= sent.confirmed / 10
+  }
+
   @here.session.receive(@there.sent[which].datagram)
 }
 
@@ -207,6 +212,69 @@ pub fn hear_damaged(edit session: Session, sender: Session, at: Size, byte: u8) 
   proof packet.a_changed_byte_shows(datagram, at, byte)
   datagram[at] = byte
   session.receive(datagram)
+}
+
+// ## Fingerprints
+
+// **No false agreement.** Both sides have confirmed each checkpoint that's agreed, and their final
+// fingerprints for it are the same.
+pub proof fn agreed_checkpoints_match(duel: Match) {
+  mine = duel.here.session
+  theirs = duel.there.session
+  claim mine.agreed_frames() <= min(mine.confirmed_frames(), theirs.confirmed_frames())
+  claim every at in 0..mine.agreed_frames() / 10 {
+    own_fingerprints(mine)[at] == own_fingerprints(theirs)[at]
+  }
+}
+
+// Drift is the checkpoint after the agreed ones, with both sides' final fingerprints, which differ.
+pub proof fn drift_is_the_first_difference(duel: Match) {
+  mine = duel.here.session
+  theirs = duel.there.session
+  claim if mine.drift() is some(drift) {
+    drift.checkpoint == mine.agreed_frames() + 10
+      and drift.checkpoint <= min(mine.confirmed_frames(), theirs.confirmed_frames())
+      and drift.here == own_fingerprints(mine)[drift.checkpoint / 10 - 1]
+      and drift.there == own_fingerprints(theirs)[drift.checkpoint / 10 - 1]
+      and drift.here != drift.there
+  }
+}
+
+// **One verdict.**
+pub proof fn both_report_the_same_drift(duel: Match) {
+  claim if duel.here.session.drift() is some(mine) and duel.there.session.drift() is some(theirs) {
+    mine.checkpoint == theirs.checkpoint and mine.here == theirs.there and mine.there == theirs.here
+  }
+}
+
+// A side that leaves once `delivered_checkpoint` covers the verdict never strands the other one.
+pub proof fn delivered_fingerprints_have_arrived(duel: Match) {
+  count = duel.here.session.delivered_checkpoint() / 10
+  arrived = heard_fingerprints(duel.there.session)
+  claim count <= arrived.size and arrived[..count] == own_fingerprints(duel.here.session)[..count]
+}
+
+spec fn Match.both_offer(self) -> Bool {
+  @here.session.timeline.offers_fingerprints and @there.session.timeline.offers_fingerprints
+}
+
+pub proof fn nothing_is_compared_unless_both_offer(duel: Match) {
+  mine = duel.here.session
+  claim duel.both_offer() or (mine.agreed_frames() == 0 and mine.drift() is none)
+}
+
+// One packet is enough, however late. By the end of the next `settle`, there's drift or else each
+// checkpoint that its sender had confirmed is agreed.
+pub fn Match.compare(edit self, which: Size) {
+  require which < @there.sent.size
+  spec checkpoint = old @there.sent[which].confirmed / 10 * 10
+  claim succeeds
+  claim if @both_offer() {
+    @here.session.drift() is not none or @here.session.agreed_frames() >= checkpoint
+  }
+
+  @deliver(which)
+  @settle()
 }
 
 // ## Restarts

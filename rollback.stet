@@ -88,6 +88,12 @@ pub type Session {
   } else {
     @comparer.remote.size == 0 and @comparer.delivered == 0
   }
+  claim @comparer.is_right_about(@timeline.fingerprints.all)
+  // **One verdict.** What's agreed stays agreed, and drift stops the count and never changes.
+  claim every method { @agreed_frames() >= old @agreed_frames() }
+  claim every method {
+    old @drift() is none or (@drift() == old @drift() and @agreed_frames() == old @agreed_frames())
+  }
   // **Final is final.**
   claim every method { @confirmed_frames() >= old @confirmed_frames() }
   claim every method {
@@ -158,7 +164,7 @@ export fn Session.advance(edit self, buttons: Buttons) -> Progress {
   spec start = old @timeline
   claim terminates
   claim never panics except [RingLog.push]  // Its count could overflow, after 2^56 frames.
-  claim @timeline.is_settled()
+  claim @timeline.is_settled() and @comparer.is_up_to_date()
   claim @timeline.local.all
     == if result is :advanced { start.local.all + [buttons] } else { start.local.all }
 
@@ -214,6 +220,7 @@ export fn Session.settle(edit self) -> Size {
   claim terminates
   claim never panics
   claim @timeline.is_settled() and @timeline.local.all == old @timeline.local.all
+  claim @comparer.is_up_to_date()
 
   // **No needless rewind.** There's one at most, and it goes back to the first wrong guess.
   spec start = old @timeline
