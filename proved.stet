@@ -2,6 +2,7 @@
 // link that may deliver any packet that was ever sent, at any time, as often as it likes or never.
 // None of this is in the built library.
 
+import ./fight { Fight }
 import ./fingerprint_log { Fingerprint }
 import ./input_log { Buttons }
 import ./packet { Packet }
@@ -143,6 +144,15 @@ pub proof fn confirmed_frames_are_as_with_no_lag(duel: Match) {
   }
 }
 
+proof fn histories_match(duel: Match, frames: Size) {
+  mine = duel.here.session.timeline
+  theirs = duel.there.session.timeline
+
+  require frames <= min(mine.confirmed, theirs.confirmed)
+
+  claim mine.fight.history[..frames] == theirs.fight.history[..frames]
+}
+
 // A side that leaves once `delivered_frames` covers the fight never leaves the other one short.
 pub proof fn delivered_inputs_have_arrived(duel: Match) {
   delivered = duel.here.session.delivered_frames()
@@ -172,6 +182,7 @@ pub fn Match.finish(edit self) {
   @catch_up()
   @turn()
   @catch_up()
+  proof histories_match(self, @here.session.frame())
 }
 
 // **No freeze.** When a packet gets through, a side that isn't in front plays within two ticks.
@@ -237,6 +248,36 @@ pub proof fn drift_is_the_first_difference(duel: Match) {
       and drift.here == own_fingerprints(mine)[drift.checkpoint / 10 - 1]
       and drift.there == own_fingerprints(theirs)[drift.checkpoint / 10 - 1]
       and drift.here != drift.there
+  }
+}
+
+// A final fingerprint is what the engine gave when it last came to that checkpoint.
+pub proof fn final_fingerprints_are_the_engines(session: Session) {
+  claim every at, fingerprint in own_fingerprints(session) {
+    session.timeline.fight.answers[at * 10 + 9] == fingerprint
+  }
+}
+
+// Whether two engines gave the same fingerprint whenever both were asked after the same inputs.
+spec fn behave_alike(one: Fight, two: Fight) -> Bool {
+  every frame in 0..min(one.frame, two.frame) {
+    if one.answers[frame] is some(ones) and two.answers[frame] is some(twos) {
+      ones == twos or one.history[..frame + 1] != two.history[..frame + 1]
+    }
+  }
+}
+
+// **No false drift.**
+pub proof fn engines_that_behave_alike_never_drift(duel: Match) {
+  mine = duel.here.session.timeline
+  theirs = duel.there.session.timeline
+  claim if behave_alike(mine.fight, theirs.fight) { duel.here.session.drift() is none }
+
+  if duel.here.session.drift() is some(drift) {
+    drift_is_the_first_difference(duel)
+    number = duel.here.session.comparer.agreed
+    prove mine.was_given(number, drift.here) and theirs.was_given(number, drift.there)
+    histories_match(duel, drift.checkpoint)
   }
 }
 

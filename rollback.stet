@@ -205,6 +205,9 @@ export fn Session.advance(edit self, buttons: Buttons) -> Progress {
   claim Engine.step(is_replay: false).calls.size == if result is :advanced { 1 } else { 0 }
   claim before Engine.step(frame, _, is_replay) { is_replay or frame == old @frame() }
 
+  // It asks for one fingerprint for each checkpoint that its steps come to.
+  claim Engine.fingerprint.calls.size == @timeline.fingerprints_in_last(Engine.step.calls.size)
+
   _ = @settle()
   if @timeline.is_too_far_ahead() { return :too_far_ahead }
   if @pacer.take_pause() { return :easing }
@@ -238,6 +241,9 @@ export fn Session.settle(edit self) -> Size {
 
   // **Each sound once.**
   claim before Engine.step(frame, _, is_replay) { is_replay and frame < old @frame() }
+
+  // It asks for one fingerprint for each checkpoint that its steps come to.
+  claim Engine.fingerprint.calls.size == @timeline.fingerprints_in_last(result)
 
   replayed = @timeline.settle()
 

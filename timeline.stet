@@ -45,6 +45,10 @@ pub type Timeline {
   claim @fingerprints.size == if @offers_fingerprints { @confirmed / 10 } else { 0 }
   claim @fingerprints.size + @provisional.size
     == if @offers_fingerprints { @fight.frame / 10 } else { 0 }
+  // Each is what the engine gave at that checkpoint, on the way to its present state.
+  claim every at, fingerprint in @fingerprints.all { @was_given(at, fingerprint) }
+  claim every at, fingerprint in @provisional { @was_given(@fingerprints.size + at, fingerprint) }
+  claim every at, guess in @guesses { guess.snapshot.answers == @fight.answers[..@confirmed + at] }
   // A final fingerprint is never replaced.
   claim every method { (old @fingerprints.all).is_prefix_of(@fingerprints.all) }
 
@@ -56,6 +60,18 @@ pub spec fn Timeline.was_played_with(self, frame: Int, theirs: Buttons) -> Bool 
     :one => played.one == @local.all[frame] and played.two == theirs
     :two => played.two == @local.all[frame] and played.one == theirs
   }
+}
+
+// Whether the engine gave this fingerprint when it last came to a checkpoint. The first is
+// number 0.
+pub spec fn Timeline.was_given(self, number: Int, fingerprint: Fingerprint) -> Bool {
+  frame = number * 10 + 9
+  0 <= frame < @fight.answers.size and @fight.answers[frame] == fingerprint
+}
+
+// How many fingerprints the latest `steps` frames call for.
+pub spec fn Timeline.fingerprints_in_last(self, steps: Int) -> Int {
+  if @offers_fingerprints { @fight.frame / 10 - (@fight.frame - steps) / 10 } else { 0 }
 }
 
 // Whether the engine's state agrees with every remote input that has arrived.
@@ -123,6 +139,8 @@ pub fn Timeline.settle(edit self) -> Size {
   // **Each sound once.**
   claim Engine.step(is_replay: false).calls.size == 0
 
+  claim Engine.fingerprint.calls.size == @fingerprints_in_last(result)
+
   checkable = min(@fight.frame, @remote.size) - @confirmed
   var right = 0
   while right < checkable and @guesses[right].buttons == @remote.at(@confirmed + right) {
@@ -143,7 +161,12 @@ pub fn Timeline.settle(edit self) -> Size {
   @fight.restore(@guesses[0].snapshot)
   @guesses.clear()
   @provisional.clear()
-  while @fight.frame < @local.size { @play_next(is_replay: true) }
+  while @fight.frame < @local.size {
+    invariant Engine.fingerprint.calls.size == @fingerprints_in_last(Engine.step.calls.size)
+
+    @play_next(is_replay: true)
+  }
+
   replayed
 }
 
@@ -163,6 +186,7 @@ pub fn Timeline.play(edit self, buttons: Buttons) {
 fn Timeline.play_next(edit self, is_replay: Bool) {
   proved require @is_settled() and @fight.frame < @local.size
   claim @is_settled() and @fight.frame == old @fight.frame + 1
+  claim Engine.fingerprint.calls.size == @fingerprints_in_last(1)
 
   frame = @fight.frame
   is_known = frame < @remote.size
