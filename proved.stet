@@ -274,9 +274,12 @@ pub proof fn engines_that_behave_alike_never_drift(duel: Match) {
   claim if behave_alike(mine.fight, theirs.fight) { duel.here.session.drift() is none }
 
   if duel.here.session.drift() is some(drift) {
+    // Drift would mean two different answers at a checkpoint that both sides have confirmed.
     drift_is_the_first_difference(duel)
     number = duel.here.session.comparer.agreed
     prove mine.was_given(number, drift.here) and theirs.was_given(number, drift.there)
+
+    // But both engines came to it by the same inputs.
     histories_match(duel, drift.checkpoint)
   }
 }

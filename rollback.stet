@@ -209,6 +209,7 @@ export fn Session.advance(edit self, buttons: Buttons) -> Progress {
   claim Engine.fingerprint.calls.size == @timeline.fingerprints_in_last(Engine.step.calls.size)
 
   _ = @settle()
+  prove Engine.step.calls.size <= start.max_rollback  // The bound is slow to prove without this.
   if @timeline.is_too_far_ahead() { return :too_far_ahead }
   if @pacer.take_pause() { return :easing }
 
@@ -258,7 +259,7 @@ export fn Session.packet(self) -> List<u8> {
   claim terminates
   claim never panics
 
-  // The prover knows of no limit on an encoding's size, so only the number of inputs is proved.
+  // The prover knows of no limit on an encoding's size, so `outgoing` only proves the counts.
   tested claim result.size <= max_packet_size
 
   @outgoing().encode()
@@ -266,6 +267,7 @@ export fn Session.packet(self) -> List<u8> {
 
 pub fn Session.outgoing(self) -> Packet {
   claim result.inputs.size <= 240
+  claim if result.batch is some(batch) { batch.fingerprints.size <= 24 }
 
   Packet {
     match_id: @match_id,
