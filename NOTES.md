@@ -4,7 +4,7 @@
 None.
 
 ## Rules that must always hold
-These are about sessions, and not rehearsals, unless they say so. Rules 1, 5 and 6 are about one run of each game. They don't reach across a restart.
+These are about sessions, and not rehearsals, unless they say so. Rules 1, 5, 6 and 13 to 15 are about one run of each game. They don't reach across a restart.
 
 1. **One fight.** Once all inputs are in, both of us have seen the same fight, and it's the one that we'd have had with no lag.
 2. **Final is final.** A frame that I was told is confirmed is never played again, so a confirmed win is never taken back.
