@@ -209,7 +209,6 @@ export fn Session.advance(edit self, buttons: Buttons) -> Progress {
   claim Engine.fingerprint.calls.size == @timeline.fingerprints_in_last(Engine.step.calls.size)
 
   _ = @settle()
-  prove Engine.step.calls.size <= start.max_rollback  // The bound is slow to prove without this.
   if @timeline.is_too_far_ahead() { return :too_far_ahead }
   if @pacer.take_pause() { return :easing }
 

@@ -176,7 +176,10 @@ pub fn Timeline.play(edit self, buttons: Buttons) {
   proved require @is_settled() and @fight.frame == @local.size
   claim @is_settled() and @fight.frame == @local.size
   claim @local.all == old @local.all + [buttons]
+  claim Engine.step.calls.size == 1
   claim Engine.step(is_replay: false).calls.size == 1
+  claim Engine.save.calls.size == min(1, @fight.frame - @confirmed)
+  claim Engine.fingerprint.calls.size == @fingerprints_in_last(1)
 
   @local.push(buttons)
   @play_next(is_replay: false)
