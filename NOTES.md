@@ -6,11 +6,11 @@ None.
 ## Rules that must always hold
 These are about sessions, and not rehearsals, unless they say so. Rules 1, 5, 6 and 13 to 15 are about one run of each game. They don't reach across a restart.
 
-1. **One fight.** Once all inputs are in, both of us have seen the same fight, and it's the one that we'd have had with no lag.
+1. **One fight.** Once all inputs are in, both of us have seen the same fight, and it's the one that we'd have had with no lag, with each one's buttons moved later by their own input delay.
 2. **Final is final.** A frame that I was told is confirmed is never played again, so a confirmed win is never taken back.
 3. **No needless rewind.** My game is only rewound when a guess turned out to be wrong, and no further than the first such guess.
 4. **Never too far ahead.** My game never runs further ahead of my friend's inputs than it can rewind. It's told to wait instead.
-5. **No lost presses.** Whatever the link delays, drops, repeats or reorders, each input that my game played reaches my friend's game, on its own frame, as soon as one later packet gets through.
+5. **No lost presses.** Whatever the link delays, drops, repeats or reorders, each input that my session took reaches my friend's game, on the frame that it counts on, as soon as one later packet gets through.
 6. **No freeze.** While packets get through, we're never both left waiting for each other.
 7. **Strays are harmless.** Bytes that aren't a packet, or a packet from another match, change nothing and crash nothing.
 8. **Each sound once.** My game is told of each frame as new exactly once, and as a replay every time after that. So no frame's sounds play twice, though one that only a replay brings isn't played.
@@ -23,18 +23,21 @@ These are about sessions, and not rehearsals, unless they say so. Rules 1, 5, 6 
 15. **One verdict.** We're both told of the same first checkpoint that differs, and the report never changes.
 16. **Comparing is free.** It adds no rewind, snapshot or wait. An engine that offers no fingerprints is never asked for one.
 17. **Bounded memory.** A session doesn't grow with the length of the match, and a rehearsal only grows with its depth.
+18. **Early is free.** An input that arrives before its frame is played never costs a snapshot or a rewind.
 
 ## Other rules
 - A player's input is 32 bits a frame, which the library only compares.
 - The engine decides that the fight is over, since it has the rules. The library tells it which frames are final.
-- "As it would with no lag" means the same buttons on the same frames. So there's no input delay, and buttons that are offered on a tick that waits belong to no frame.
+- "As it would with no lag" means the same buttons on the same frames. Those given to the call that plays frame f count on frame f + delay, and a player holds nothing before that. Buttons that are offered on a tick that waits belong to no frame.
 - Until the other player's first input arrives, the guess is that no button is held.
 - There's no handshake. The side that starts first plays `max_rollback` frames and waits.
 - `receive` never calls the engine. However many packets arrive, the next `advance` or `settle` rewinds at most once.
 - A snapshot is only taken before a frame that's played on a guess.
 - A side eases off when it has been about a frame and a half in front for a while. A gap of one frame is left alone.
+- Being in front goes by how far each side has played beyond the other's inputs. So a side with the longer input delay eases back by about half of the difference, even if neither side is guessing.
 - Easing doesn't push a side past its own limit. It shares the lag out evenly, as far as the two `max_rollback`s allow. If one is too small for its half, the other side stays in front and guesses the rest.
 - An engine that offers fingerprints is asked at every checkpoint, even once there's drift, or the other side is known to offer none.
+- A side with an input delay may get a checkpoint's fingerprint before it has played that far. It's compared by the call that confirms the checkpoint.
 - Fingerprints are still sent and acknowledged after drift. None are if either side offers none, so the delivered checkpoint stays at 0.
 - Drift after the checkpoint that covers the last blow doesn't void the example's match, since the other side may have named the winner already.
 - A rehearsal takes one snapshot a call, before the new frame, and none while it replays.
