@@ -6,6 +6,7 @@
 import bytes { Bytes }
 import crc
 import ./comparer { Batch }
+import ./fingerprint_log { Fingerprint, checkpoints_in }
 import ./input_log { Buttons }
 import ./timeline { MaxRollback, Player }
 
@@ -31,6 +32,53 @@ pub data Packet {
 }
 
 pub Packet is Bytes
+
+// The longest backlog leaves little of a datagram for the rest. So a packet is written without its
+// fields' names, and with only `first` in full. The other counts are near it, so they're written as
+// offsets, from that frame or from its checkpoint.
+type Offset = Int where -Size.largest() <= it <= Size.largest()
+type Header = (u64, Player, SessionId, SessionId?, MaxRollback)
+type ShortBatch = (Offset, Offset, List<Fingerprint>)
+type ShortPacket = (Header, Offset, Size, List<Buttons>, ShortBatch?)
+
+pub Packet is StandIn {
+  is_lossless = true
+
+  fn stand_in(self) -> ShortPacket {
+    header = (@match_id, @sender, @sender_id, @receiver_id, @max_rollback)
+    (header, @received - @first, @first, @inputs, shorten(@batch, checkpoints_in(@first)))
+  }
+
+  fn from_stand_in(take short: ShortPacket) -> Packet? {
+    (header, received, first, inputs, batch) = take short
+    (match_id, sender, sender_id, receiver_id, max_rollback) = header
+    Packet {
+      match_id,
+      sender,
+      sender_id,
+      receiver_id,
+      max_rollback,
+      received: try Size.of(first + received),
+      first,
+      inputs,
+      batch: if take batch is some(offsets) {
+        try lengthen(offsets, checkpoints_in(first))
+      } else {
+        none
+      },
+    }
+  }
+}
+
+fn shorten(batch: Batch?, base: Size) -> ShortBatch? {
+  whole = try batch
+  (whole.received - base, whole.first - base, whole.fingerprints)
+}
+
+fn lengthen(take short: ShortBatch, base: Size) -> Batch? {
+  (received, first, fingerprints) = take short
+  Batch { received: try Size.of(base + received), first: try Size.of(base + first), fingerprints }
+}
 
 const checksum_size = 4
 
