@@ -7,11 +7,21 @@ import ./input_log { Buttons, InputLog }
 pub type Player = one | two
 
 // The furthest that any game may run ahead of the other's inputs: two seconds at 60 frames a
-// second. Twice this many inputs can be in flight, and they have to fit in a log and in a datagram.
+// second.
 export const max_lead = 120
+
+// The most frames by which a player's buttons may be put off.
+export const max_input_delay = 10
+
+// The furthest that one side's inputs may reach beyond those that it has of the other's. Twice this
+// many can be in flight, and they have to fit in a log and in a datagram.
+pub const max_reach = max_lead + max_input_delay
 
 // How many frames may be played on guesses. With none, neither side could make the first move.
 pub type MaxRollback = Int where 1 <= it <= max_lead
+
+// The buttons that are given for frame f count on frame f plus this.
+pub type InputDelay = Int where 0 <= it <= max_input_delay
 
 // The remote input that a frame was played with, and the state before that frame.
 type Guess { buttons: Buttons, snapshot: Snapshot }
@@ -20,6 +30,8 @@ pub type Timeline {
   pub readonly player: Player,
   pub readonly max_rollback: MaxRollback,
   pub readonly offers_fingerprints: Bool,
+  pub readonly input_delay: InputDelay,
+  // Both logs go by the frame that an input counts on, so this one is ahead of the fight.
   pub readonly local: InputLog,
   pub readonly remote: InputLog,
   pub readonly fight: Fight,
@@ -33,11 +45,11 @@ pub type Timeline {
   provisional: List<Fingerprint> = [],
 }
   claim @confirmed + @guesses.size == @fight.frame
-  // The fight is only behind the local inputs in the middle of a call.
-  claim @fight.frame <= @local.size
-  claim @confirmed <= @remote.size <= @local.size + max_lead
+  // The fight is only behind in the middle of a call.
+  claim @fight.frame <= @frames_given()
+  claim @confirmed <= @remote.size <= @local.size + max_reach
   // **Never too far ahead.**
-  claim @local.size <= @confirmed + @max_rollback
+  claim @frames_given() <= @confirmed + @max_rollback
   // **One fight.**
   claim every frame in 0..@confirmed { @was_played_with(frame, @remote.all[frame]) }
   claim every at, guess in @guesses { @was_played_with(@confirmed + at, guess.buttons) }
@@ -91,27 +103,36 @@ pub fn Timeline.new(
   player: Player,
   max_rollback: MaxRollback,
   offers_fingerprints: Bool = false,
+  input_delay: InputDelay = 0,
 ) -> Timeline {
+  claim result.local.all == List.filled(input_delay, u32(0))
+
+  var local = InputLog.new()
+  for _ in 0..input_delay { local.push(0) }
   Timeline {
     player,
     max_rollback,
     offers_fingerprints,
-    local: InputLog.new(),
+    input_delay,
+    local,
     remote: InputLog.new(),
     fight: Fight.new(),
   }
 }
 
-// How many frames the local inputs are ahead of the remote ones. It's negative if they're behind.
-pub fn Timeline.lead(self) -> Int { @local.size - @remote.size }
+// How many times `play` has been given buttons, which is the frame that the fight has to be at.
+pub fn Timeline.frames_given(self) -> Int { @local.size - @input_delay }
+
+// How many frames have been played beyond the remote inputs. It's negative if those are ahead.
+pub fn Timeline.lead(self) -> Int { @frames_given() - @remote.size }
 
 // Whether one more frame would be a guess too many.
-pub fn Timeline.is_too_far_ahead(self) -> Bool { @local.size - @confirmed >= @max_rollback }
+pub fn Timeline.is_too_far_ahead(self) -> Bool { @frames_given() - @confirmed >= @max_rollback }
 
 // Records the remote inputs from frame `first` on. Nothing is checked until `settle`, so that a
 // burst of packets costs one rewind.
 pub fn Timeline.learn(edit self, first: Size, inputs: [Buttons]) {
-  require first <= @remote.size, first + inputs.size <= @local.size + max_lead
+  require first <= @remote.size, first + inputs.size <= @local.size + max_reach
 
   @remote.merge(first, inputs)
 }
@@ -119,8 +140,8 @@ pub fn Timeline.learn(edit self, first: Size, inputs: [Buttons]) {
 // Checks the guesses against the inputs that have arrived. If one was wrong, goes back to its frame
 // and replays from there. Returns the number of frames that were replayed.
 pub fn Timeline.settle(edit self) -> Size {
-  proved require @fight.frame == @local.size
-  claim @is_settled() and @fight.frame == @local.size
+  proved require @fight.frame == @frames_given()
+  claim @is_settled() and @fight.frame == @frames_given()
   claim @confirmed >= old @confirmed
   claim never panics
 
@@ -161,7 +182,7 @@ pub fn Timeline.settle(edit self) -> Size {
   @fight.restore(@guesses[0].snapshot)
   @guesses.clear()
   @provisional.clear()
-  while @fight.frame < @local.size {
+  while @fight.frame < @frames_given() {
     invariant Engine.fingerprint.calls.size == @fingerprints_in_last(Engine.step.calls.size)
 
     @play_next(is_replay: true)
@@ -170,11 +191,11 @@ pub fn Timeline.settle(edit self) -> Size {
   replayed
 }
 
-// Plays a new frame with the local player's input.
+// Takes the local player's next input, and plays a new frame.
 pub fn Timeline.play(edit self, buttons: Buttons) {
   require not @is_too_far_ahead()
-  proved require @is_settled() and @fight.frame == @local.size
-  claim @is_settled() and @fight.frame == @local.size
+  proved require @is_settled() and @fight.frame == @frames_given()
+  claim @is_settled() and @fight.frame == @frames_given()
   claim @local.all == old @local.all + [buttons]
   claim Engine.step.calls.size == 1
   claim Engine.step(is_replay: false).calls.size == 1
@@ -187,7 +208,7 @@ pub fn Timeline.play(edit self, buttons: Buttons) {
 
 // A frame whose inputs are both known can never be rewound to, so it needs no snapshot.
 fn Timeline.play_next(edit self, is_replay: Bool) {
-  proved require @is_settled() and @fight.frame < @local.size
+  proved require @is_settled() and @fight.frame < @frames_given()
   claim @is_settled() and @fight.frame == old @fight.frame + 1
   claim Engine.fingerprint.calls.size == @fingerprints_in_last(1)
 

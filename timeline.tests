@@ -44,8 +44,20 @@ test "inputs that arrive early need no snapshots" {
   expect Engine.saves == 0 and timeline.confirmed == 3
 }
 
+test "delayed buttons count that many frames later, in a replay too" {
+  var timeline = Timeline.new(:one, 8, input_delay: 2)
+  expect timeline.local.since(0) == [0, 0]
+  for buttons in [1, 2, 3, 4] { timeline.play(u32(buttons)) }
+  expect Engine.played == [(0, 0), (0, 0), (1, 0), (2, 0)]
+
+  timeline.learn(0, [0, 9])
+  expect timeline.settle() == 3
+  expect Engine.played == [(0, 0), (0, 9), (1, 9), (2, 9)]
+  expect timeline.local.since(0) == [0, 0, 1, 2, 3, 4]
+}
+
 test "a timeline is too far ahead once its guesses are used up" {
-  var timeline = Timeline.new(:one, 2)
+  var timeline = Timeline.new(:one, 2, input_delay: each(0, 1, 10))
   timeline.play(1)
   expect not timeline.is_too_far_ahead()
   timeline.play(1)
