@@ -64,19 +64,22 @@ pub spec fn Comparer.is_right_about(self, local: [Fingerprint]) -> Bool {
     and drift.here != drift.there
 }
 
-// Whether there's nothing left to compare.
-pub fn Comparer.is_up_to_date(self) -> Bool { @drift is not none or @agreed == @remote.size }
+// Whether there's nothing left to compare with this many local fingerprints.
+pub fn Comparer.is_up_to_date(self, local_count: Size) -> Bool {
+  @drift is not none or @agreed == min(local_count, @remote.size)
+}
 
-// Compares the fingerprints that have arrived, as far as the first that differs.
+// Compares the checkpoints that both logs have, as far as the first that differs. Either log may be
+// the longer, since an input delay lets the other side confirm frames that this one hasn't played.
 pub fn Comparer.compare(edit self, local: FingerprintLog) {
-  require @remote.size <= local.size <= Size.largest() / checkpoint_spacing
-  require @is_up_to_date() or local.size - capacity <= @agreed
+  require local.size <= Size.largest() / checkpoint_spacing
+  require @is_up_to_date(local.size) or max(local.size, @remote.size) - capacity <= @agreed
   proved require @is_right_about(local.all)
-  claim @is_right_about(local.all) and @is_up_to_date()
+  claim @is_right_about(local.all) and @is_up_to_date(local.size)
   claim @agreed >= old @agreed
   claim if old @drift is not none { identical(self, old self) }
 
-  while @drift is none and @agreed < @remote.size {
+  while @drift is none and @agreed < min(local.size, @remote.size) {
     invariant @is_right_about(local.all)
 
     here = local.at(@agreed)

@@ -133,6 +133,18 @@ fn Model.expect_verdict(edit self, at: Int) {
   expect side.session.agreed_frames() == agreed and side.session.drift() == drift
 }
 
+test "a fingerprint that comes early waits for this side's" {
+  var comparer = Comparer.new(), local = FingerprintLog.new()
+  comparer.learn(Batch { received: 0, first: 0, fingerprints: [5, 6] })
+  local.push(5)
+  comparer.compare(local)
+  expect comparer.agreed == 1 and comparer.drift is none
+
+  local.push(7)
+  comparer.compare(local)
+  expect comparer.agreed == 1 and comparer.drift == Drift { checkpoint: 20, here: 7, there: 6 }
+}
+
 type EarlyCheckpoint = Int where 1 <= it <= 30
 
 test "whatever the order of events, each side's verdict is the model's" (

@@ -164,7 +164,7 @@ export fn Session.advance(edit self, buttons: Buttons) -> Progress {
   spec start = old @timeline
   claim terminates
   claim never panics except [RingLog.push]  // Its count could overflow, after 2^56 frames.
-  claim @timeline.is_settled() and @comparer.is_up_to_date()
+  claim @timeline.is_settled() and @comparer.is_up_to_date(@timeline.fingerprints.size)
   claim @timeline.local.all
     == if result is :advanced { start.local.all + [buttons] } else { start.local.all }
 
@@ -213,6 +213,7 @@ export fn Session.advance(edit self, buttons: Buttons) -> Progress {
   if @pacer.take_pause() { return :easing }
 
   @timeline.play(buttons)
+  @comparer.compare(@timeline.fingerprints)  // The new frame may have confirmed a checkpoint.
   @pacer.count_frame(@timeline.lead())
   :advanced
 }
@@ -223,7 +224,7 @@ export fn Session.settle(edit self) -> Size {
   claim terminates
   claim never panics
   claim @timeline.is_settled() and @timeline.local.all == old @timeline.local.all
-  claim @comparer.is_up_to_date()
+  claim @comparer.is_up_to_date(@timeline.fingerprints.size)
 
   // **No needless rewind.** There's one at most, and it goes back to the first wrong guess.
   spec start = old @timeline
@@ -246,9 +247,6 @@ export fn Session.settle(edit self) -> Size {
   claim Engine.fingerprint.calls.size == @timeline.fingerprints_in_last(result)
 
   replayed = @timeline.settle()
-
-  // The other side can't confirm a frame that this one hasn't played, and a fingerprint never comes
-  // ahead of its inputs. So this side has now confirmed each checkpoint that it has heard of.
   @comparer.compare(@timeline.fingerprints)
   replayed
 }
