@@ -8,7 +8,7 @@ pub type Fingerprint = u32
 // There's a checkpoint after every this many frames.
 pub const checkpoint_spacing = 10
 
-// How many of the latest a log remembers. At most 24 are ever still to be delivered or compared.
+// How many of the latest a log remembers. At most 26 are ever still to be delivered or compared.
 pub const capacity = 32
 
 // The first entry is checkpoint 10's.

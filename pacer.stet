@@ -6,7 +6,7 @@
 // A pause hands one frame of this side's lead to the other. That side can't take more than its own
 // `max_rollback`, and would only have to wait too. So any lead beyond that isn't counted.
 
-import ./timeline { MaxRollback, max_lead }
+import ./timeline { MaxRollback, max_input_delay, max_lead, max_reach }
 
 // The fewest frames that are played between two pauses, so that the slowing is hard to notice.
 pub const pause_spacing = 10
@@ -20,8 +20,10 @@ const smoothing = 16
 // A side that's one frame in front is left alone, or jitter would have the two pausing in turn.
 const tolerance = frame_parts * 3 / 2
 
-pub type Lead = Int where -max_lead <= it <= max_lead
-type Estimate = Int where -max_lead * frame_parts <= it <= max_lead * frame_parts
+// How many frames a side has played beyond the other's inputs. Those may reach beyond its own,
+// which are themselves ahead of what it has played.
+pub type Lead = Int where -(max_reach + max_input_delay) <= it <= max_lead
+type Estimate = Int where -max_reach * frame_parts <= it <= max_reach * frame_parts
 type Countdown = Int where 0 <= it <= pause_spacing
 
 // Where the other side stood when it sent a packet.

@@ -8,7 +8,7 @@ import crc
 import ./comparer { Batch }
 import ./fingerprint_log { Fingerprint, checkpoints_in }
 import ./input_log { Buttons }
-import ./timeline { MaxRollback, Player }
+import ./timeline { InputDelay, MaxRollback, Player }
 
 // Drawn at random for each session, to tell one run of a player's game from another.
 pub type SessionId = u32
@@ -21,9 +21,11 @@ pub data Packet {
   receiver_id: SessionId?,
   // The sender's own limit, so that easing doesn't push it past that.
   max_rollback: MaxRollback,
+  // The sender's own delay, which tells how far it had played.
+  input_delay: InputDelay,
   // How many of the receiver's inputs the sender has.
   received: Size,
-  // The sender's inputs, from frame `first` to the last that it has played.
+  // The sender's inputs, from frame `first` to the last that it has been given.
   first: Size,
   inputs: List<Buttons>,
   // This is none if the sender's engine offers no fingerprints. It's empty if the receiver's is
@@ -37,7 +39,7 @@ pub Packet is Bytes
 // fields' names, and with only `first` in full. The other counts are near it, so they're written as
 // offsets, from that frame or from its checkpoint.
 type Offset = Int where -Size.largest() <= it <= Size.largest()
-type Header = (u64, Player, SessionId, SessionId?, MaxRollback)
+type Header = (u64, Player, SessionId, SessionId?, MaxRollback, InputDelay)
 type ShortBatch = (Offset, Offset, List<Fingerprint>)
 type ShortPacket = (Header, Offset, Size, List<Buttons>, ShortBatch?)
 
@@ -45,19 +47,20 @@ pub Packet is StandIn {
   is_lossless = true
 
   fn stand_in(self) -> ShortPacket {
-    header = (@match_id, @sender, @sender_id, @receiver_id, @max_rollback)
+    header = (@match_id, @sender, @sender_id, @receiver_id, @max_rollback, @input_delay)
     (header, @received - @first, @first, @inputs, shorten(@batch, checkpoints_in(@first)))
   }
 
   fn from_stand_in(take short: ShortPacket) -> Packet? {
     (header, received, first, inputs, batch) = take short
-    (match_id, sender, sender_id, receiver_id, max_rollback) = header
+    (match_id, sender, sender_id, receiver_id, max_rollback, input_delay) = header
     Packet {
       match_id,
       sender,
       sender_id,
       receiver_id,
       max_rollback,
+      input_delay,
       received: try Size.of(first + received),
       first,
       inputs,
@@ -124,8 +127,11 @@ pub fn decode(datagram: [u8]) -> Packet? {
   bytes.try_decode<Packet>(datagram[..end])
 }
 
+// How many inputs of its own the sender had.
+pub fn Packet.end(self) -> Int { @first + @inputs.size }
+
 // How many frames the sender had played.
-pub fn Packet.frame(self) -> Int { @first + @inputs.size }
+pub fn Packet.frame(self) -> Int { @end() - @input_delay }
 
 // How many frames the sender was ahead of the inputs that it had.
 pub fn Packet.lead(self) -> Int { @frame() - @received }

@@ -13,7 +13,7 @@ import ./pacer { Pacer, pause_spacing }
 import ./packet { Packet, SessionId }
 import ./rehearsal { Rehearsal }
 import ./ring_log { RingLog }
-import ./timeline { MaxRollback, Player, Timeline, max_lead }
+import ./timeline { InputDelay, MaxRollback, Player, Timeline, max_lead, max_reach }
 
 // Only these exports reach the engine, and only through Fight, which keeps track of its state.
 claim never uses Engine except [Session.advance, Session.settle, Rehearsal.advance]
@@ -33,6 +33,8 @@ pub data Config {
   max_rollback: MaxRollback,
   // Whether the engine may be asked for fingerprints.
   offers_fingerprints: Bool = false,
+  // How many frames later this player's buttons count. The sides may differ.
+  input_delay: InputDelay = 0,
 }
 
 // What `advance` did.
@@ -72,19 +74,19 @@ pub type Session {
   pub readonly peer_offers: Bool? = none,
   pub readonly comparer: Comparer = Comparer.new(),
 }
-  claim @timeline.fight.frame == @timeline.local.size
+  claim @timeline.fight.frame + @timeline.input_delay == @timeline.local.size
   claim @delivered <= @timeline.local.size
   // This keeps the inputs that are still to be delivered inside the log.
-  claim @timeline.remote.size <= @delivered + max_lead
+  claim @timeline.remote.size <= @delivered + max_reach
   claim if @peer_offers is none { @timeline.remote.size == 0 }
   claim @comparer.delivered <= @timeline.fingerprints.size
   // A fingerprint never comes ahead of either player's inputs.
   claim @comparer.remote.size * 10 <= min(@timeline.local.size, @timeline.remote.size)
   // These keep the fingerprints that are still to be delivered or compared inside the logs.
   claim if @is_comparing() {
-    @timeline.remote.size / 10 <= @comparer.remote.size + 12
-      and @timeline.remote.size / 10 <= @comparer.delivered + 24
-      and (@comparer.drift is not none or @timeline.local.size / 10 <= @comparer.agreed + 24)
+    @timeline.remote.size / 10 <= @comparer.remote.size + 13
+      and @timeline.remote.size / 10 <= @comparer.delivered + 26
+      and (@comparer.drift is not none or @timeline.local.size / 10 <= @comparer.agreed + 26)
   } else {
     @comparer.remote.size == 0 and @comparer.delivered == 0
   }
@@ -112,6 +114,7 @@ spec fn Session.config(self) -> Config {
     player: @timeline.player,
     max_rollback: @timeline.max_rollback,
     offers_fingerprints: @timeline.offers_fingerprints,
+    input_delay: @timeline.input_delay,
   }
 }
 
@@ -121,10 +124,12 @@ spec fn Session.earliest_pause(self) -> Int { @frame() + @pacer.countdown }
 // Begins a match. The engine must be at frame 0, in the same state on both sides.
 export fn Session.new(config: Config) -> Session {
   claim result.config() == config and result.frame() == 0 and result.peer_id is none
+  claim result.timeline.local.all == List.filled(config.input_delay, u32(0))
 
   // Unlike Random.below, this is promised to differ in two processes that were forked from one.
   id = u32(clock.random_id(1 << 32))
-  timeline = Timeline.new(config.player, config.max_rollback, config.offers_fingerprints)
+  timeline =
+    Timeline.new(config.player, config.max_rollback, config.offers_fingerprints, config.input_delay)
   Session { match_id: config.match_id, id, timeline }
 }
 
@@ -135,8 +140,9 @@ export fn Session.frame(self) -> Size { @timeline.fight.frame }
 // blow is among them.
 export fn Session.confirmed_frames(self) -> Size { @timeline.confirmed }
 
-// Returns the number of local inputs that the other side is known to have. After the fight, keep
-// sending packets until this covers its last frame.
+// Returns the number of local inputs that the other side is known to have. That includes the empty
+// ones of an input delay, so it may be ahead of `frame`. After the fight, keep sending packets
+// until this covers its last frame.
 export fn Session.delivered_frames(self) -> Size { @delivered }
 
 // Returns the latest checkpoint up to which all of the two sides' fingerprints matched, or 0.
@@ -158,8 +164,8 @@ pub fn Session.is_comparing(self) -> Bool {
   @timeline.offers_fingerprints and not @peer_lacks_fingerprints()
 }
 
-// Corrects any wrong guess, and then plays one new frame with `buttons`. If it waits instead, then
-// `buttons` wasn't used.
+// Corrects any wrong guess, and then plays one new frame. `buttons` counts `input_delay` frames
+// after that one. If it waits instead, then `buttons` wasn't used.
 export fn Session.advance(edit self, buttons: Buttons) -> Progress {
   spec start = old @timeline
   claim terminates
@@ -169,7 +175,7 @@ export fn Session.advance(edit self, buttons: Buttons) -> Progress {
     == if result is :advanced { start.local.all + [buttons] } else { start.local.all }
 
   // **Never too far ahead.**
-  claim (result is :too_far_ahead) == (start.lead() >= start.max_rollback)
+  claim (result is :too_far_ahead) == (start.fight.frame - start.remote.size >= start.max_rollback)
 
   // Two pauses for easing have at least ten frames between them. The number is written out, so that
   // the pacer's own constant can't loosen the rule.
@@ -263,8 +269,8 @@ export fn Session.packet(self) -> List<u8> {
 }
 
 pub fn Session.outgoing(self) -> Packet {
-  claim result.inputs.size <= 240
-  claim if result.batch is some(batch) { batch.fingerprints.size <= 24 }
+  claim result.inputs.size <= 260
+  claim if result.batch is some(batch) { batch.fingerprints.size <= 26 }
 
   Packet {
     match_id: @match_id,
@@ -272,6 +278,7 @@ pub fn Session.outgoing(self) -> Packet {
     sender_id: @id,
     receiver_id: @peer_id,
     max_rollback: @timeline.max_rollback,
+    input_delay: @timeline.input_delay,
     received: @timeline.remote.size,
     first: @delivered,
     inputs: @timeline.local.since(@delivered),
@@ -314,7 +321,7 @@ export fn Session.receive(edit self, datagram: [u8]) fails BadPacket {
   @peer_offers = incoming.batch is not none
 
   // Until the other side has heard from this one, its lead doesn't include the whole lag.
-  is_newest = incoming.frame() > @timeline.remote.size
+  is_newest = incoming.end() > @timeline.remote.size
   if is_newest and incoming.received > 0 { @pacer.hear(incoming.lead(), incoming.max_rollback) }
 
   @timeline.learn(incoming.first, incoming.inputs)
@@ -324,9 +331,9 @@ export fn Session.receive(edit self, datagram: [u8]) fails BadPacket {
 
 // Whether a packet's frame numbers fit what this session has played and heard.
 spec fn Session.could_be_sent(self, sent: Packet) -> Bool {
-  sent.received <= @frame()
+  sent.received <= @frame() + @timeline.input_delay
     and sent.first <= @timeline.remote.size
-    and sent.first + sent.inputs.size <= sent.received + 120
+    and 0 <= sent.first + sent.inputs.size - sent.input_delay <= sent.received + 120
 }
 
 // The same, of what it says of fingerprints. An engine that offers none has no use for a batch.
@@ -335,11 +342,11 @@ spec fn Session.could_have_batch(self, sent: Packet) -> Bool {
   if @peer_offers == false { return false }
   if not @timeline.offers_fingerprints { return true }
 
-  played = sent.first + sent.inputs.size
+  played = sent.first + sent.inputs.size - sent.input_delay
   final = batch.first + batch.fingerprints.size
   batch.first <= @comparer.remote.size
     and played / 10 - 12 <= final <= min(played, sent.received) / 10
-    and played / 10 - 24 <= batch.received <= @confirmed_frames() / 10
+    and (played - @timeline.input_delay) / 10 - 24 <= batch.received <= @confirmed_frames() / 10
 }
 
 fn Session.refusal(self, incoming: Packet) -> BadPacket? {
@@ -352,7 +359,8 @@ fn Session.refusal(self, incoming: Packet) -> BadPacket? {
 
   acknowledges_unsent = incoming.received > @timeline.local.size
   leaves_gap = incoming.first > @timeline.remote.size
-  if acknowledges_unsent or leaves_gap or incoming.lead() > max_lead { return :impossible }
+  is_out_of_range = incoming.frame() < 0 or incoming.lead() > max_lead
+  if acknowledges_unsent or leaves_gap or is_out_of_range { return :impossible }
   if @batch_fits(incoming) { none } else { :impossible }
 }
 
@@ -368,10 +376,12 @@ fn Session.batch_fits(self, incoming: Packet) -> Bool {
   is_unconfirmed = batch.end() > min(incoming.frame(), incoming.received) / checkpoint_spacing
 
   // To get as far as it has, the sender must have confirmed all but `max_lead` of its frames. That
-  // took a packet from this side, which by then had confirmed all but `max_lead` of those. A sender
-  // that held back more would have the logs forget fingerprints that are still needed.
+  // took a packet from this side, which by then had played all but its input delay of those, and
+  // confirmed all but `max_lead` more. A sender that held back more would have the logs forget
+  // fingerprints that are still needed.
   reached = incoming.frame() / checkpoint_spacing
+  reached_here = (incoming.frame() - @timeline.input_delay) / checkpoint_spacing
   lead = checkpoints_in(max_lead)
-  holds_back = batch.end() < reached - lead or batch.received < reached - 2 * lead
+  holds_back = batch.end() < reached - lead or batch.received < reached_here - 2 * lead
   not (acknowledges_unsent or leaves_gap or is_unconfirmed or holds_back)
 }

@@ -7,8 +7,14 @@ import ./recorder { Recorder, fingerprint_of }
 // One machine.
 data Side { session: Session, engine: Recorder = Recorder {}, pressed: List<Buttons> = [] }
 
-fn side(player: Player, max_rollback: MaxRollback = 8, offers_fingerprints: Bool = false) -> Side {
-  Side { session: Session.new(Config { match_id: 7, player, max_rollback, offers_fingerprints }) }
+fn side(
+  player: Player,
+  max_rollback: MaxRollback = 8,
+  offers_fingerprints: Bool = false,
+  input_delay: InputDelay = 0,
+) -> Side {
+  config = Config { match_id: 7, player, max_rollback, offers_fingerprints, input_delay }
+  Side { session: Session.new(config) }
 }
 
 fn Side.advance(edit self, buttons: Buttons) -> Progress {
@@ -449,6 +455,75 @@ test "the longest backlog of fingerprints is accepted, and a longer one is refus
     each(Batch { ..whole, received: 11 }, Batch { ..whole, fingerprints: whole.fingerprints[..23] })
   expect bo.session.receive(Packet { ..good, batch }.encode()) fails :impossible
   expect bo.hear(ann) succeeds
+}
+
+// ## Input delay
+
+test "one player's buttons count two frames later, and only that player is rewound" {
+  var ann = side(:one, input_delay: 2), bo = side(:two)
+  for buttons in 1..=5 {
+    expect ann.advance(u32(buttons)) == :advanced and bo.advance(u32(buttons * 10)) == :advanced
+    swap_packets(edit ann, edit bo)
+  }
+
+  expect ann.session.confirmed_frames() == 5 and bo.session.confirmed_frames() == 5
+  expect ann.engine.played == [(0, 10), (0, 20), (1, 30), (2, 40), (3, 50)]
+  expect bo.engine.played == ann.engine.played
+  expect ann.engine.restores == 5 and bo.engine.restores == 0
+  swap_packets(edit ann, edit bo)
+  expect ann.session.delivered_frames() == 7 and bo.session.delivered_frames() == 5
+}
+
+test "the empty frames go out first, and buttons that are offered while waiting count on none" {
+  var ann = side(:one, input_delay: 3), bo = side(:two, input_delay: 3)
+  swap_packets(edit ann, edit bo)
+
+  var sides = [ann, bo]
+  for edit one in sides {
+    for calls in 1..=11 {
+      expect one.advance(u32(calls)) == :advanced
+      expect one.session.confirmed_frames() == min(calls, 3)
+        and one.engine.saves == max(calls - 3, 0)
+    }
+
+    expect one.advance(99) == :too_far_ahead
+  }
+
+  swap_packets(edit sides[0], edit sides[1])
+  for edit one in sides {
+    for buttons in 12..=15 { expect one.advance(u32(buttons)) == :advanced }
+  }
+
+  swap_packets(edit sides[0], edit sides[1])
+  held = List.filled(3, u32(0)) + List.filled_by(12, at => u32(at + 1))
+  for one in sides {
+    expect one.session.confirmed_frames() == 15
+    expect one.engine.played == held.map(buttons => (buttons, buttons))
+  }
+}
+
+test "a delay may be longer than the limit on guesses, and lets the other side play further" {
+  expect [-1, 0, 10, 11].map(delay => InputDelay.of(delay) is not none)
+    == [false, true, true, false]
+
+  var ann = side(:one, 1, input_delay: 10), bo = side(:two, 1, input_delay: 10)
+  expect ann.advance(1) == :advanced and ann.advance(1) == :too_far_ahead
+  bo.hear(ann)
+  for _ in 0..12 { expect bo.advance(2) == :advanced }
+  expect bo.advance(2) == :too_far_ahead and bo.session.confirmed_frames() == 11
+}
+
+test "frame numbers that don't fit the two delays are refused" {
+  var ann = side(:one, input_delay: 2), bo = side(:two, input_delay: 3)
+  good = Packet { ..bo.session.outgoing(), received: 2, inputs: List.filled(2 + 120 + 3, u32(0)) }
+  bad = each(
+    Packet { ..good, received: 3 },
+    Packet { ..good, inputs: good.inputs + [0] },
+    Packet { ..good, inputs: [0, 0] },
+  )
+
+  expect ann.session.receive(bad.encode()) fails :impossible
+  expect ann.session.receive(good.encode()) succeeds
 }
 
 // ## Any order of events
