@@ -35,6 +35,7 @@ These are about sessions, and not rehearsals, unless they say so. Rules 1, 5, 6 
 - A snapshot is only taken before a frame that's played on a guess.
 - A side eases off when it has been about a frame and a half in front for a while. A gap of one frame is left alone.
 - Being in front goes by how far each side has played beyond the other's inputs. So a side with the longer input delay eases back by about half of the difference, even if neither side is guessing.
+- Trading packets before play begins causes no easing, though they carry a delay's empty frames.
 - Easing doesn't push a side past its own limit. It shares the lag out evenly, as far as the two `max_rollback`s allow. If one is too small for its half, the other side stays in front and guesses the rest.
 - An engine that offers fingerprints is asked at every checkpoint, even once there's drift, or the other side is known to offer none.
 - A side with an input delay may get a checkpoint's fingerprint before it has played that far. It's compared by the call that confirms the checkpoint.

@@ -3,7 +3,7 @@
 import random
 import ./fight { Engine, Inputs }
 import ./rollback { Config, Session }
-import ./timeline { MaxRollback, Player }
+import ./timeline { InputDelay, MaxRollback, Player }
 
 // An engine whose state is a hash of all its inputs.
 data Hasher {
@@ -43,7 +43,7 @@ data News { confirmed: Int = 0, heard: Int = 0 }
 data Side {
   session: Session,
   engine: Hasher,
-  pressed: List<u32> = [],
+  pressed: List<u32>,
   inbox: List<(List<u8>, News)> = [],
   // The most that any accepted packet has said.
   news: News = News {},
@@ -56,15 +56,23 @@ type Burst = Int where 1 <= it <= 240
 type Press = u32 where it <= 2
 type Event = play(Player, Burst, Press) | settle(Player) | deliver(Player, u8)
 
-fn Model.new(limits: [MaxRollback; 2], take wrong_at: List<Int>) -> Model {
-  config = Config { match_id: 7, player: :one, max_rollback: limits[0], offers_fingerprints: true }
-  one = Side { session: Session.new(config), engine: Hasher { wrong_at: [] } }
-  two = Side {
-    session: Session.new(Config { ..config, player: :two, max_rollback: limits[1] }),
+fn Side.new(
+  player: Player,
+  max_rollback: MaxRollback,
+  input_delay: InputDelay,
+  take wrong_at: List<Int>,
+) -> Side {
+  config = Config { match_id: 7, player, max_rollback, offers_fingerprints: true, input_delay }
+  Side {
+    session: Session.new(config),
     engine: Hasher { wrong_at },
+    pressed: List.filled(input_delay, u32(0)),
   }
+}
 
-  Model { sides: [one, two] }
+fn Model.new(limits: [MaxRollback; 2], delays: [InputDelay; 2], take wrong_at: List<Int>) -> Model {
+  one = Side.new(:one, limits[0], delays[0], wrong_at: [])
+  Model { sides: [one, Side.new(:two, limits[1], delays[1], wrong_at)] }
 }
 
 // Each event ends with a packet, which is lost unless a later event delivers it.
@@ -151,15 +159,18 @@ test "whatever the order of events, each side's verdict is the model's" (
   events: List<Event>,
   limits: [MaxRollback; 2],
   wrong: [EarlyCheckpoint?; 2],
+  delays: [InputDelay; 2],
 ) {
-  var model = Model.new(limits, wrong.filter_map(number => number.map(n => n * 10)))
+  var model =
+    Model.new(limits, each([0, 0], delays), wrong.filter_map(number => number.map(n => n * 10)))
   for event in events { model.run(event) }
 }
 
 test "so it is in a match that's long enough to wrap the logs" {
   set_max_claim_steps(20_000_000)  // Or the claim on a packet's size skips the longest ones.
   wrong_at: List<Int> = each([], [10], [330, 340], [650])
-  var model = Model.new(each([120, 120], [120, 7], [1, 40]), wrong_at)
+  delays: [InputDelay; 2] = each([0, 0], [10, 10], [3, 8])
+  var model = Model.new(each([120, 120], [120, 7], [1, 40]), delays, wrong_at)
   var rng = random.new(each(1, 2))
   while model.sides.any(side => side.session.delivered_checkpoint() < 700) {
     player = Player.all[rng.below(2)]

@@ -1,7 +1,8 @@
 // Eases the side that's in front back into step, so that it doesn't suffer all of the rewinds.
 //
 // Lag makes each side seem to lead the other by the same amount. So half of the difference between
-// the two leads is how far one is really in front, and no clock is needed.
+// the two leads is how far one is really in front, and no clock is needed. One player's input delay
+// shortens the other's lead, so evening the leads out shares that too.
 //
 // A pause hands one frame of this side's lead to the other. That side can't take more than its own
 // `max_rollback`, and would only have to wait too. So any lead beyond that isn't counted.

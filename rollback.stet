@@ -272,6 +272,13 @@ pub fn Session.outgoing(self) -> Packet {
   claim result.inputs.size <= 260
   claim if result.batch is some(batch) { batch.fingerprints.size <= 26 }
 
+  // An offset this small is written in two bytes. A larger one only comes with no fingerprints.
+  claim (result.received - result.first).abs() <= 255
+  claim if result.batch is some(batch) and not batch.fingerprints.is_empty() {
+    (batch.received - result.first / 10).abs() <= 255
+      and (batch.first - result.first / 10).abs() <= 255
+  }
+
   Packet {
     match_id: @match_id,
     sender: @timeline.player,
@@ -320,9 +327,11 @@ export fn Session.receive(edit self, datagram: [u8]) fails BadPacket {
   @peer_id = incoming.sender_id
   @peer_offers = incoming.batch is not none
 
-  // Until the other side has heard from this one, its lead doesn't include the whole lag.
+  // Until the other side has heard of a frame that this one played, its lead doesn't include the
+  // whole lag. The empty inputs of a delay may have gone out long before.
   is_newest = incoming.end() > @timeline.remote.size
-  if is_newest and incoming.received > 0 { @pacer.hear(incoming.lead(), incoming.max_rollback) }
+  has_heard_play = incoming.received > @timeline.input_delay
+  if is_newest and has_heard_play { @pacer.hear(incoming.lead(), incoming.max_rollback) }
 
   @timeline.learn(incoming.first, incoming.inputs)
   @delivered = max(@delivered, incoming.received)

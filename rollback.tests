@@ -4,7 +4,7 @@ import random
 import ./input_log
 import ./recorder { Recorder, fingerprint_of }
 
-// One machine.
+// One machine. `pressed` has what its player holds on each frame, as far as that's settled.
 data Side { session: Session, engine: Recorder = Recorder {}, pressed: List<Buttons> = [] }
 
 fn side(
@@ -14,7 +14,11 @@ fn side(
   input_delay: InputDelay = 0,
 ) -> Side {
   config = Config { match_id: 7, player, max_rollback, offers_fingerprints, input_delay }
-  Side { session: Session.new(config) }
+  Side { session: Session.new(config), pressed: List.filled(input_delay, u32(0)) }
+}
+
+fn pair(limits: [MaxRollback; 2], delays: [InputDelay; 2]) -> [Side; 2] {
+  [side(:one, limits[0], input_delay: delays[0]), side(:two, limits[1], input_delay: delays[1])]
 }
 
 fn Side.advance(edit self, buttons: Buttons) -> Progress {
@@ -128,6 +132,31 @@ test "the longest backlog fits in a packet, and is played in full" {
     received: far,
     first: far,
     batch: Batch { received: far, first: far, fingerprints: List.filled(24, u32.max_value()) },
+  }
+
+  expect largest.encode().size <= max_packet_size
+}
+
+// The bounds are those that `outgoing` claims.
+test "a packet fits with every part at its widest" {
+  first = each(1 << 55, Size.largest())
+  near = first / 10 + each(-255, 255)
+  batch = each(
+    Batch { received: near, first: near, fingerprints: List.filled(26, u32.max_value()) },
+    Batch { received: 0, first: 0, fingerprints: [] },
+  )
+
+  largest = Packet {
+    match_id: u64.max_value(),
+    sender: each(Player.all),
+    sender_id: u32.max_value(),
+    receiver_id: u32.max_value(),
+    max_rollback: 120,
+    input_delay: 10,
+    received: min(first + each(-255, 255), Size.largest()),
+    first,
+    inputs: List.filled(260, u32.max_value()),
+    batch,
   }
 
   expect largest.encode().size <= max_packet_size
@@ -526,6 +555,28 @@ test "frame numbers that don't fit the two delays are refused" {
   expect ann.session.receive(good.encode()) succeeds
 }
 
+test "the longest backlog that delays allow is accepted, and a longer one is refused" {
+  var ann = side(:one, max_lead, true, 10), bo = side(:two, max_lead, true, 10)
+  ann.play_until(120, 0xffff_fff1)
+  bo.hear(ann)
+  bo.play_until(250, 2)
+  ann.hear(bo)
+  ann.play_until(380, 0xffff_fff1)
+
+  good = ann.session.outgoing()
+  whole = good.batch else panic("it offers fingerprints")
+  expect good.inputs.size == 260 and whole.fingerprints.size == 26 and whole.received == 13
+  batch =
+    each(Batch { ..whole, received: 12 }, Batch { ..whole, fingerprints: whole.fingerprints[..25] })
+  expect bo.session.receive(Packet { ..good, batch }.encode()) fails :impossible
+
+  expect ann.session.packet().size <= 1200
+  bo.hear(ann)
+  expect bo.settle() == 0 and bo.session.agreed_frames() == 250
+  bo.play_until(260, 2)
+  expect bo.session.agreed_frames() == 260 and bo.engine.played == ann.engine.played[..260]
+}
+
 // ## Any order of events
 
 // A packet that's never delivered was dropped, and one that's delivered twice was repeated.
@@ -533,18 +584,27 @@ type Event = advance(Player, Press) | settle(Player) | send(Player) | deliver(Pl
 type Press = u32 where it <= 2  // With so few, guesses are often right.
 type SmallRollback = Int where 1 <= it <= 6
 
-// Two sides, and every packet that has been sent to each.
-data Link { sides: [Side; 2], inboxes: [List<List<u8>>; 2] = [[], []] }
+data Link {
+  sides: [Side; 2],
+  // Every packet that has been sent to each side, with how many inputs its sender had by then.
+  inboxes: [List<(List<u8>, Int)>; 2] = [[], []],
+  // How many inputs have reached each side.
+  arrived: [Int; 2] = [0, 0],
+}
 
 fn Link.run(edit self, event: Event) {
   match event {
     :advance(player, buttons) => _ = @sides[Int(player)].advance(buttons)
     :settle(player) => _ = @sides[Int(player)].settle()
-    :send(player) => @inboxes[1 - Int(player)].push(@sides[Int(player)].session.packet())
+    :send(player) => {
+      sender = @sides[Int(player)]
+      @inboxes[1 - Int(player)].push((sender.session.packet(), sender.pressed.size))
+    }
     :deliver(player, age) => {
       inbox = @inboxes[Int(player)]
-      if inbox.get(inbox.size - 1 - age % 8) is some(datagram) {
+      if inbox.get(inbox.size - 1 - age % 8) is some((datagram, count)) {
         @sides[Int(player)].session.receive(datagram)
+        @arrived[Int(player)] = max(@arrived[Int(player)], count)
       }
     }
   }
@@ -557,7 +617,7 @@ fn Link.fight_with_no_lag(self) -> List<(u32, u32)> {
   List.filled_by(frames, frame => (one.pressed[frame], two.pressed[frame]))
 }
 
-fn run_and_check(edit link: Link, event: Event, limits: [Int; 2]) {
+fn run_and_check(edit link: Link, event: Event, limits: [MaxRollback; 2], delays: [InputDelay; 2]) {
   earlier = link.sides.map(one => (one.engine, one.session.confirmed_frames()))
   link.run(event)
   truth = link.fight_with_no_lag()
@@ -566,9 +626,16 @@ fn run_and_check(edit link: Link, event: Event, limits: [Int; 2]) {
     confirmed = now.session.confirmed_frames()
     expect confirmed >= was_confirmed
     expect now.engine.played[..confirmed] == truth[..confirmed]
-    expect now.engine.played.size == now.pressed.size
-    expect now.pressed.size - confirmed <= limits[at]
-    expect now.engine.frames_heard == now.pressed.size
+    frames = now.pressed.size - delays[at]
+    expect now.engine.played.size == frames
+    expect frames - confirmed <= limits[at]
+    expect now.engine.frames_heard == frames
+
+    // Only a frame whose input is still missing costs a snapshot, and the others are final at once.
+    replayed = now.engine.replays[engine.replays.size..]
+    stepped = replayed + List.filled(frames - engine.played.size, frames - 1)
+    expect now.engine.saves - engine.saves == stepped.count(frame => frame >= link.arrived[at])
+    expect stepped.all(frame => frame >= link.arrived[at] or frame < confirmed)
 
     // A rewind goes back to a frame that was really wrong, and no further.
     if now.engine.replays.get(engine.replays.size) is some(frame) {
@@ -581,25 +648,26 @@ fn run_and_check(edit link: Link, event: Event, limits: [Int; 2]) {
 }
 
 // Returns the fight's length in frames.
-fn expect_one_fight(events: [Event], limits: [Int; 2]) -> Int {
-  var link = Link { sides: [side(:one, limits[0]), side(:two, limits[1])] }
-  for event in events { run_and_check(edit link, event, limits) }
+fn expect_one_fight(events: [Event], limits: [MaxRollback; 2], delays: [InputDelay; 2]) -> Int {
+  var link = Link { sides: pair(limits, delays) }
+  for event in events { run_and_check(edit link, event, limits, delays) }
 
   // The link comes good, and the side that's behind catches up.
-  frames = max(link.sides[0].pressed.size, link.sides[1].pressed.size)
+  frames = max(link.sides[0].session.frame(), link.sides[1].session.frame())
   for _ in 0..40 {
     for player in Player.all {
-      is_behind = link.sides[Int(player)].pressed.size < frames
+      is_behind = link.sides[Int(player)].session.frame() < frames
       move: Event = if is_behind { :advance(player, 1) } else { :settle(player) }
       for event in [:deliver(player, 0), move, :send(player)] {
-        run_and_check(edit link, event, limits)
+        run_and_check(edit link, event, limits, delays)
       }
     }
   }
 
-  for one in link.sides {
-    expect one.session.confirmed_frames() == frames and one.session.delivered_frames() == frames
-    expect one.engine.played == link.fight_with_no_lag()
+  for at, one in link.sides {
+    expect one.session.confirmed_frames() == frames
+    expect one.session.delivered_frames() == frames + delays[at]
+    expect one.engine.played == link.fight_with_no_lag()[..frames]
   }
 
   frames
@@ -608,8 +676,9 @@ fn expect_one_fight(events: [Event], limits: [Int; 2]) -> Int {
 test "any order of events ends in the fight with no lag" (
   events: List<Event>,
   limits: [SmallRollback; 2],
+  delays: [InputDelay; 2],
 ) {
-  _ = expect_one_fight(events, [limits[0], limits[1]])
+  _ = expect_one_fight(events, [limits[0], limits[1]], each([0, 0], delays))
 }
 
 test "so does a fight that's long enough to wrap the logs" {
@@ -622,7 +691,7 @@ test "so does a fight that's long enough to wrap the logs" {
     }
   }
 
-  expect expect_one_fight(events, [6, 4]) > input_log.capacity * 2
+  expect expect_one_fight(events, [6, 4], each([0, 0], [10, 1])) > input_log.capacity * 2
 }
 
 // ## Keeping in step
@@ -637,6 +706,9 @@ data Conditions {
   slow_every: Int? = none,
   // Each player's `max_rollback`.
   limits: [MaxRollback; 2] = [30, 30],
+  input_delays: [InputDelay; 2] = [0, 0],
+  // Whether they trade packets before the first tick.
+  swaps_first: Bool = false,
   // Waits in the first this many ticks aren't counted.
   warm_up: Int = 0,
 }
@@ -646,7 +718,8 @@ data Pace { gap: Int, easings: [Int; 2], stalls: [Int; 2] }
 
 fn pace_under(conditions: Conditions, ticks: Int, seed: Int = 1) -> Pace {
   var rng = random.new(seed)
-  var sides = [side(:one, conditions.limits[0]), side(:two, conditions.limits[1])]
+  var sides = pair(conditions.limits, conditions.input_delays)
+  if conditions.swaps_first { swap_packets(edit sides[0], edit sides[1]) }
   var in_flight = List<(Int, Int, List<u8>)>(), easings = [0, 0], stalls = [0, 0]
   for tick in 0..ticks {
     if tick == conditions.warm_up {
@@ -736,15 +809,75 @@ test "on a steady link easing ends, and leaves nobody waiting who needn't" (
   limits: [MaxRollback; 2],
   delay: Ticks,
   late_start: Ticks,
+  chosen_delays: [InputDelay; 2],
 ) {
-  pace = pace_under(Conditions { delay, limits, late_start, warm_up: 300 }, 400)
+  input_delays = each([0, 0], chosen_delays)
+  pace = pace_under(Conditions { delay, limits, input_delays, late_start, warm_up: 300 }, 400)
   expect pace.easings == [0, 0]
 
-  // Between them, the two sides have to guess a round trip's worth of frames.
-  if limits[0] + limits[1] >= 2 * delay { expect pace.stalls == [0, 0] }
+  // Between them, the two sides have to guess a round trip's worth of frames, less their delays.
+  to_guess = 2 * delay - input_delays[0] - input_delays[1]
+  if limits[0] + limits[1] >= to_guess { expect pace.stalls == [0, 0] }
 
   // Nor does easing give up early, if both have room to spare.
-  if min(limits[0], limits[1]) >= delay + 2 { expect pace.gap.abs() <= 1 }
+  difference_in_leads = 2 * pace.gap + input_delays[0] - input_delays[1]
+  if 2 * min(limits[0], limits[1]) >= to_guess + 4 { expect difference_in_leads.abs() <= 3 }
+}
+
+test "the empty frames of a delay aren't mistaken for news of play" {
+  conditions = Conditions { delay: 25, input_delays: each([1, 1], [10, 10]), swaps_first: true }
+  expect pace_under(conditions, 100) == Pace { gap: 0, easings: [0, 0], stalls: [0, 0] }
+}
+
+// On each tick, each side accepts the packet that the other made `lag` ticks before, is called to
+// play with new buttons, and makes a packet.
+data SteadyLink { sides: [Side; 2], lag: Int, sent: [List<List<u8>>; 2] = [[], []] }
+
+fn SteadyLink.tick(edit self) -> List<Progress> {
+  now = @sent[0].size
+  var progress = List<Progress>()
+  for at, edit one in @sides {
+    if now >= @lag { one.session.receive(@sent[1 - at][now - @lag]) }
+    progress.push(one.advance(u32(now + 1)))
+    @sent[at].push(one.session.packet())
+  }
+
+  progress
+}
+
+test "a delay that covers the lag costs three snapshots in all, and no rewind" {
+  var link = SteadyLink { sides: pair([8, 8], [3, 3]), lag: 3 }
+  for _ in 0..600 { expect link.tick() == [:advanced, :advanced] }
+  for one in link.sides { expect one.engine.restores == 0 and one.engine.saves == 3 }
+}
+
+test "a delay that doesn't cover the lag makes each rewind that much shorter" {
+  (delay, depth): (InputDelay, Int) = each((3, 1), (0, 4))
+  var link = SteadyLink { sides: pair([8, 8], [delay, delay]), lag: 4 }
+  for tick in 0..600 {
+    _ = link.tick()
+    rewinds = max(tick - 3, 0)
+    for one in link.sides {
+      expect one.engine.restores == rewinds and one.engine.replays.size == rewinds * depth
+    }
+  }
+
+  for one in link.sides { expect one.engine.restores == 596 }
+}
+
+test "easing shares one player's delay between both" {
+  var link = SteadyLink { sides: pair([30, 30], [8, 0]), lag: 10 }, easings = 0
+  for tick in 0..600 {
+    progress = link.tick()
+    expect progress[0] != :too_far_ahead and progress[1] == :advanced
+    if progress[0] is :easing { easings += 1 }
+    if tick >= 300 {
+      guesses = link.sides.map(one => one.session.frame() - one.session.confirmed_frames())
+      expect progress[0] == :advanced and (guesses[0] - guesses[1]).abs() <= 2
+    }
+  }
+
+  expect easings > 0
 }
 
 test "silence isn't mistaken for being in front" {

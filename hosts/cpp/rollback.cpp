@@ -73,6 +73,7 @@ std::uint32_t rollback_Engine_fingerprint() {
 namespace rollback {
 
 static_assert(max_packet_size == rollback_max_packet_size && rollback_max_lead == 120);
+static_assert(rollback_max_input_delay == 10);
 static_assert(int(Player::one) == rollback_Player_one && int(Player::two) == rollback_Player_two);
 static_assert(int(Progress::advanced) == rollback_Progress_advanced &&
               int(Progress::too_far_ahead) == rollback_Progress_too_far_ahead &&
@@ -104,11 +105,16 @@ Session::Session(Config config, Game &game) : inner_(new Inner{{game}}) {
     throw std::invalid_argument("rollback: max_rollback has to be from 1 to 120");
   }
 
+  if (config.input_delay < 0 || config.input_delay > rollback_max_input_delay) {
+    throw std::invalid_argument("rollback: input_delay has to be from 0 to 10");
+  }
+
   const bool offers_fingerprints = inner().callee.fingerprinted != nullptr;
   const rollback_Config plain = {.match_id = config.match_id,
                                  .player = static_cast<rollback_Player>(config.player),
                                  .max_rollback = config.max_rollback,
-                                 .offers_fingerprints = offers_fingerprints};
+                                 .offers_fingerprints = offers_fingerprints,
+                                 .input_delay = config.input_delay};
   rollback_Session_new(&plain, &inner().handle);
 }
 

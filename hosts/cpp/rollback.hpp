@@ -97,6 +97,8 @@ struct Config {
   Player player;
   // The most frames that may be played on guesses, from 1 to 120. The two sides may differ.
   int max_rollback = 8;
+  // How many frames later this player's buttons count, from 0 to 10. The two sides may differ.
+  int input_delay = 0;
 };
 
 // One side of a match. It's tied to the first session of the other player whose packet it accepts.
@@ -104,7 +106,7 @@ struct Config {
 class Session {
  public:
   // The game has to be at frame 0, and to outlive the session. Throws std::invalid_argument if
-  // `player` or `max_rollback` is out of range.
+  // `player`, `max_rollback` or `input_delay` is out of range.
   Session(Config config, Game &game);
   ~Session();
   Session(const Session &) = delete;
@@ -114,7 +116,8 @@ class Session {
   // the reason, and nothing has changed.
   std::optional<BadPacket> receive(std::span<const std::uint8_t> packet);
 
-  // Corrects any wrong guess, and then plays one new frame. If it waits, `buttons` wasn't used.
+  // Corrects any wrong guess, and then plays one new frame. `buttons` counts `input_delay` frames
+  // after that one. If it waits, `buttons` wasn't used.
   [[nodiscard]] Progress advance(Buttons buttons);
 
   // Corrects any wrong guess without playing a new frame. Returns how many frames were replayed.
@@ -129,7 +132,8 @@ class Session {
   // How many frames are final. Don't announce a winner until the last blow is among them.
   [[nodiscard]] std::int64_t confirmed_frames() const;
 
-  // How many local inputs the other side is known to have.
+  // How many local inputs the other side is known to have. That includes the empty ones of an input
+  // delay, so it may be ahead of `frame`.
   [[nodiscard]] std::int64_t delivered_frames() const;
 
   // The latest checkpoint up to which all of the two sides' fingerprints matched, or 0. Like `drift`,

@@ -85,6 +85,24 @@ void a_game_is_asked_for_a_fingerprint_at_each_checkpoint() {
   CHECK(asked_at == (std::vector<std::size_t>{10, 20, 20}));
 }
 
+void buttons_count_after_the_input_delay() {
+  Tape ann_game, bo_game;
+  Session ann({.match_id = 7, .player = Player::one, .input_delay = 2}, ann_game);
+  Session bo({.match_id = 7, .player = Player::two}, bo_game);
+  for (Buttons buttons = 1; buttons <= 5; buttons++) {
+    CHECK(ann.advance(buttons) == Progress::advanced);
+    CHECK(bo.advance(buttons * 10) == Progress::advanced);
+    CHECK(!bo.receive(ann.packet()) && !ann.receive(bo.packet()));
+    ann.settle();
+    bo.settle();
+  }
+
+  CHECK(ann_game.played == (Bytes{0, 10, 0, 20, 1, 30, 2, 40, 3, 50}));
+  CHECK(bo_game.played == ann_game.played);
+  CHECK(ann_game.restores == 5 && bo_game.restores == 0);
+  CHECK(ann.frame() == 5 && ann.delivered_frames() == 7);
+}
+
 void a_silent_peer_means_waiting() {
   Pair pair;
   for (int frame = 0; frame < 8; frame++) pair.play(1, 2);
@@ -151,10 +169,10 @@ void every_bit_of_a_match_id_counts() {
   }
 }
 
-bool is_accepted(int max_rollback, Player player = Player::one) {
+bool is_accepted(int max_rollback, Player player = Player::one, int input_delay = 0) {
   Tape game;
   try {
-    Session session({.match_id = 1, .player = player, .max_rollback = max_rollback}, game);
+    Session session({1, player, max_rollback, input_delay}, game);
     return true;
   } catch (const std::invalid_argument &) {
     return false;
@@ -164,6 +182,8 @@ bool is_accepted(int max_rollback, Player player = Player::one) {
 void a_bad_config_throws() {
   CHECK(!is_accepted(0) && is_accepted(1) && is_accepted(120) && !is_accepted(121));
   CHECK(!is_accepted(8, static_cast<Player>(2)));
+  CHECK(!is_accepted(8, Player::one, -1) && is_accepted(8, Player::one, 0));
+  CHECK(is_accepted(8, Player::one, 10) && !is_accepted(8, Player::one, 11));
 }
 
 // The library's own types are narrower than an int, and it aborts on a value that isn't of them.
@@ -174,6 +194,7 @@ void a_config_is_accepted_exactly_when_it_is_valid() {
   for (const int number : numbers) {
     CHECK(is_accepted(number) == (1 <= number && number <= 120));
     CHECK(is_accepted(8, static_cast<Player>(number)) == (number == 0 || number == 1));
+    CHECK(is_accepted(1, Player::two, number) == (0 <= number && number <= 10));
   }
 }
 
@@ -334,6 +355,7 @@ void each_game_gets_its_own_fight_however_fibers_are_scheduled() {
 int main() {
   each_snapshot_comes_back_as_it_was_saved();
   a_game_is_asked_for_a_fingerprint_at_each_checkpoint();
+  buttons_count_after_the_input_delay();
   a_silent_peer_means_waiting();
   strays_are_refused();
   a_restart_in_another_process_is_noticed();
