@@ -131,7 +131,7 @@ std::int64_t check_that_comparing_is_free(const duel::Setup &setup) {
     }
   }
 
-  const duel::State truth = duel::fight_with_no_lag(setup.scripts).back();
+  const duel::State truth = duel::fight_with_no_lag(setup.delayed_scripts()).back();
   for (const auto &machine : match.machines) {
     CHECK(machine.is_decided() && machine.game.state == truth);
     CHECK(machine.session.delivered_frames() >= truth.frames);
@@ -145,6 +145,7 @@ void a_sound_duel_never_drifts_and_plays_as_it_would_without_fingerprints() {
   for (unsigned seed = 0; seed < 1000; seed++) {
     duel::Setup setup = duel::random_setup(seed);
     check_that_comparing_is_free(setup);
+    check_that_comparing_is_free(duel::random_setup_with_delays(seed));
 
     setup.scripts = duel::comeback;
     for (duel::Conditions &conditions : setup.conditions) conditions.percent_damaged = 20;
@@ -161,10 +162,11 @@ struct Forgetful : duel::Engine {
   }
 };
 
-void a_duel_with_a_bad_snapshot_ends_alike_or_is_void_on_both_sides() {
+void a_duel_with_a_bad_snapshot_ends_alike_or_is_void_on_both_sides(
+    duel::Setup (*make_setup)(unsigned seed)) {
   int voided = 0;
   for (unsigned seed = 0; seed < 1000; seed++) {
-    duel::Match<Forgetful> match(duel::random_setup(seed));
+    duel::Match<Forgetful> match(make_setup(seed));
     for (; !match.is_finished(); match.tick()) CHECK(match.now < 1'000'000);
 
     const auto &[one, two] = match.machines;
@@ -191,6 +193,7 @@ int main() {
   one_packet_brings_the_longest_backlog();
   one_swap_shows_that_the_other_game_offers_none();
   a_sound_duel_never_drifts_and_plays_as_it_would_without_fingerprints();
-  a_duel_with_a_bad_snapshot_ends_alike_or_is_void_on_both_sides();
+  a_duel_with_a_bad_snapshot_ends_alike_or_is_void_on_both_sides(duel::random_setup);
+  a_duel_with_a_bad_snapshot_ends_alike_or_is_void_on_both_sides(duel::random_setup_with_delays);
   std::puts("drift_test: passed");
 }

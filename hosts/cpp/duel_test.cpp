@@ -53,11 +53,11 @@ struct CheckedMatch : Match<Witness> {
   // Plays the match to its end.
   explicit CheckedMatch(const Setup &setup) : Match(setup) {
     for (int side : {0, 1}) {
-      machines[side].game.scripts = setup.scripts;
+      machines[side].game.scripts = setup.delayed_scripts();
       machines[side].game.max_rollback = setup.max_rollback[side];
     }
 
-    const std::vector<State> truth = fight_with_no_lag(setup.scripts);
+    const std::vector<State> truth = fight_with_no_lag(setup.delayed_scripts());
     while (!is_finished()) {
       CHECK(now < 1'000'000);
       tick();
@@ -129,10 +129,10 @@ void a_damaged_packet_is_no_worse_than_a_lost_one() {
   }
 }
 
-void random_duels_over_random_links_end_as_with_no_lag() {
+void random_duels_over_random_links_end_as_with_no_lag(Setup (*make_setup)(unsigned seed)) {
   int rewinds = 0, longest_rewind = 0, endings_undone = 0;
   for (unsigned seed = 0; seed < 1000; seed++) {
-    const CheckedMatch match(random_setup(seed));
+    const CheckedMatch match(make_setup(seed));
     for (const auto &machine : match.machines) {
       rewinds += machine.game.rewinds;
       longest_rewind = std::max(longest_rewind, machine.game.longest_rewind);
@@ -146,6 +146,75 @@ void random_duels_over_random_links_end_as_with_no_lag() {
   CHECK(rewinds > 10'000 && longest_rewind == 120 && endings_undone > 50);
 }
 
+// README.md's advice: however they're split, the two delays have to add up to the round trip, and
+// three frames more for the gap that easing leaves alone.
+void delays_that_cover_the_round_trip_end_the_rewinds() {
+  for (int lag = 1; lag <= 10; lag++) {
+    for (unsigned seed = 0; seed < 121; seed++) {
+      Setup setup = random_setup_with_delays(seed);
+      const auto [one, two] = setup.input_delay;
+      if (one + two < 2 * lag + 3) continue;
+      setup.conditions = both_ways({.delay = lag}).conditions;
+
+      // Easing takes a few seconds to share the delays out.
+      Match<Engine> match(setup);
+      while (match.now < 600) match.tick();
+      while (match.now < 700) {
+        match.tick();
+        for (const auto &machine : match.machines) {
+          CHECK(machine.session.confirmed_frames() == machine.session.frame());
+        }
+      }
+    }
+  }
+}
+
+// Boils every call that it gets down to one number.
+struct Digester : Engine {
+  std::uint64_t digest = 0;
+
+  void note(std::initializer_list<std::int64_t> numbers) {
+    for (const std::int64_t number : numbers) digest = digest * 1'000'003 + number;
+  }
+
+  void save(std::vector<std::uint8_t> &snapshot) noexcept override {
+    Engine::save(snapshot);
+    note({1});
+  }
+
+  void restore(std::span<const std::uint8_t> snapshot) noexcept override {
+    Engine::restore(snapshot);
+    note({2, state.hash()});
+  }
+
+  void step(std::int64_t frame, rollback::Inputs inputs, bool is_replay) noexcept override {
+    Engine::step(frame, inputs, is_replay);
+    note({3, frame, inputs.one, inputs.two, is_replay});
+  }
+
+  rollback::Fingerprint fingerprint() noexcept override {
+    note({4});
+    return Engine::fingerprint();
+  }
+};
+
+// The number is from the last build that had no input delay.
+void with_no_delay_engines_get_the_calls_that_they_always_got() {
+  std::uint64_t digest = 0;
+  for (unsigned seed = 0; seed < 300; seed++) {
+    Match<Digester> match(random_setup(seed));
+    while (!match.is_finished()) {
+      CHECK(match.now < 1'000'000);
+      match.tick();
+      for (auto &machine : match.machines) machine.game.note({5});
+    }
+
+    for (const auto &machine : match.machines) digest = digest * 31 + machine.game.digest;
+  }
+
+  CHECK(digest == 0x1a87'e293'fddb'ea1e);
+}
+
 }  // namespace
 
 int main() {
@@ -155,6 +224,9 @@ int main() {
   an_outage_is_waited_out();
   the_side_that_began_first_eases_off();
   a_damaged_packet_is_no_worse_than_a_lost_one();
-  random_duels_over_random_links_end_as_with_no_lag();
+  random_duels_over_random_links_end_as_with_no_lag(random_setup);
+  random_duels_over_random_links_end_as_with_no_lag(random_setup_with_delays);
+  delays_that_cover_the_round_trip_end_the_rewinds();
+  with_no_delay_engines_get_the_calls_that_they_always_got();
   std::puts("duel_test: passed");
 }

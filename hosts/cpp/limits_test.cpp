@@ -41,12 +41,13 @@ struct Ballast : FingerprintedGame {
 // These use all 32 bits and change on every frame, so every guess is wrong.
 Buttons mashing(int side, std::int64_t frame) { return (frame * 2 + side + 1) * 2'654'435'761u; }
 
-void play(std::int64_t frames, std::size_t snapshot_size, int max_rollback, int delay) {
+void play(std::int64_t frames, std::size_t snapshot_size, int max_rollback, int delay,
+          int input_delay = 0) {
   const duel::Conditions conditions = {.delay = delay, .jitter = 3, .percent_lost = 10};
   duel::Link links[] = {{conditions, 1}, {conditions, 2}};
   Ballast games[] = {Ballast(snapshot_size), Ballast(snapshot_size)};
-  Session sessions[] = {{{9, Player::one, max_rollback}, games[0]},
-                        {{9, Player::two, max_rollback}, games[1]}};
+  Session sessions[] = {{{UINT64_MAX, Player::one, max_rollback, input_delay}, games[0]},
+                        {{UINT64_MAX, Player::two, max_rollback, input_delay}, games[1]}};
 
   std::size_t largest_packet = 0;
   int now = 0;
@@ -68,7 +69,8 @@ void play(std::int64_t frames, std::size_t snapshot_size, int max_rollback, int 
 
   Ballast no_lag(snapshot_size);
   for (std::int64_t frame = 0; frame < frames; frame++) {
-    no_lag.step(frame, {mashing(0, frame), mashing(1, frame)}, false);
+    const std::int64_t given = frame - input_delay;
+    no_lag.step(frame, given < 0 ? Inputs{} : Inputs{mashing(0, given), mashing(1, given)}, false);
   }
   CHECK(games[0].hash == no_lag.hash && games[1].hash == no_lag.hash);
   CHECK(!sessions[0].drift() && !sessions[1].drift());
@@ -189,6 +191,7 @@ int main() {
   play(minute, 64 << 10, 8, 4);
   play(minute / 6, 1 << 20, 8, 4);
   play(minute, 4 << 10, 120, 130);
+  play(minute, 4 << 10, 120, 140, 10);
   memory_is_bounded_and_given_back();
   a_rehearsal_holds_one_snapshot_for_each_frame_of_its_depth();
   fingerprints_never_pile_up();

@@ -112,6 +112,18 @@ struct Setup {
   std::array<int, 2> max_rollback = {8, 8};
   int late_start = 0;  // How many ticks after player one player two begins.
   unsigned seed = 1;
+  std::array<int, 2> input_delay = {0, 0};
+
+  rollback::Config config(int side) const {
+    return {seed, static_cast<rollback::Player>(side), max_rollback[side], input_delay[side]};
+  }
+
+  // What each player holds on each frame, which is their script moved later by their own delay.
+  Scripts delayed_scripts() const {
+    Scripts delayed = scripts;
+    for (int side : {0, 1}) delayed[side].insert(delayed[side].begin(), {rest, input_delay[side]});
+    return delayed;
+  }
 };
 
 inline Setup random_setup(unsigned seed) {
@@ -134,6 +146,13 @@ inline Setup random_setup(unsigned seed) {
   return setup;
 }
 
+// Any 121 seeds in a row have every pair of delays.
+inline Setup random_setup_with_delays(unsigned seed) {
+  Setup setup = random_setup(seed);
+  setup.input_delay = {static_cast<int>(seed % 11), static_cast<int>(seed / 11 % 11)};
+  return setup;
+}
+
 template <class Game>
 struct Match {
   std::array<Machine<Game>, 2> machines;
@@ -142,8 +161,7 @@ struct Match {
   int now = 0;
 
   explicit Match(const Setup &setup)
-      : machines{{{{setup.seed, rollback::Player::one, setup.max_rollback[0]}, setup.scripts[0]},
-                  {{setup.seed, rollback::Player::two, setup.max_rollback[1]}, setup.scripts[1]}}},
+      : machines{{{setup.config(0), setup.scripts[0]}, {setup.config(1), setup.scripts[1]}}},
         links{{{setup.conditions[0], setup.seed * 2}, {setup.conditions[1], setup.seed * 2 + 1}}},
         late_start(setup.late_start) {}
 
