@@ -2,23 +2,46 @@
 // link that may deliver any packet that was ever sent, at any time, as often as it likes or never.
 // None of this is in the built library.
 
-import ./fight { Fight }
+import ./fight { Engine, Fight }
 import ./fingerprint_log { Fingerprint }
 import ./input_log { Buttons }
 import ./packet { Packet }
 import ./rollback { BadPacket, Config, Session }
 import ./timeline { max_lead }
 
-// The counts are how many frames the sender had of its own inputs, of the other's, and confirmed.
-type Sent { datagram: List<u8>, packet: Packet, played: Size, heard: Size, confirmed: Size }
+// The counts are how many frames the sender had played, had of its own inputs, had of the other's,
+// and had confirmed.
+type Sent {
+  datagram: List<u8>,
+  packet: Packet,
+  played: Size,
+  pressed: Size,
+  heard: Size,
+  confirmed: Size,
+}
 
-type Side { session: Session, sent: List<Sent> = [] }
+// `given` has the buttons of each call that played a frame.
+type Side { session: Session, given: List<Buttons> = [], sent: List<Sent> = [] }
+
+fn Side.advance(edit self, buttons: Buttons) {
+  if @session.advance(buttons) is :advanced { @given.push(buttons) }
+}
+
+// What a player holds on a frame: nothing at first, and then what was given `delay` frames before.
+spec fn Side.held_on(self, frame: Int) -> Buttons {
+  if delay(@session) <= frame < @given.size + delay(@session) {
+    @given[frame - delay(@session)]
+  } else {
+    0
+  }
+}
 
 fn Side.send(edit self) {
   sent = Sent {
     datagram: @session.packet(),
     packet: @session.outgoing(),
     played: @session.frame(),
+    pressed: @session.timeline.local.size,
     heard: @session.timeline.remote.size,
     confirmed: @session.confirmed_frames(),
   }
@@ -30,14 +53,24 @@ fn Side.send(edit self) {
 pub type Match { here: Side, there: Side }
   claim @here.session.match_id == @there.session.match_id
   claim @here.session.timeline.player != @there.session.timeline.player
+  claim is_delayed_truly(@here)
+  claim is_delayed_truly(@there)
   claim is_heard_truly(@here, @there.session)
   claim is_heard_truly(@there, @here.session)
   claim are_fingerprints_heard_truly(@here, @there.session)
   claim are_fingerprints_heard_truly(@there, @here.session)
 
+fn delay(session: Session) -> Int { session.timeline.input_delay }
+
+// A player's inputs, by the frame that they count on.
 spec fn pressed(session: Session) -> [Buttons] { session.timeline.local.all }
 
 spec fn heard(session: Session) -> [Buttons] { session.timeline.remote.all }
+
+spec fn is_delayed_truly(side: Side) -> Bool {
+  side.given.size == side.session.frame()
+    and every frame, buttons in pressed(side.session) { buttons == side.held_on(frame) }
+}
 
 // Whether all that the listener has, and all that's on its way, is what the speaker really pressed.
 spec fn is_heard_truly(speaker: Side, listener: Session) -> Bool {
@@ -47,7 +80,8 @@ spec fn is_heard_truly(speaker: Side, listener: Session) -> Bool {
     and every sent in speaker.sent {
       packet.spells(sent.datagram, sent.packet)
         and is_from(sent.packet, speaker.session)
-        and sent.packet.first + sent.packet.inputs.size == sent.played
+        and sent.packet.first + sent.packet.inputs.size == sent.pressed
+        and sent.played + delay(speaker.session) == sent.pressed
         and sent.packet.received == sent.heard
     }
 }
@@ -61,7 +95,8 @@ spec fn is_from(sent: Packet, session: Session) -> Bool {
     and (sent.receiver_id is none or sent.receiver_id == session.peer_id)
     and sent.first <= session.delivered
     and sent.received <= heard(session).size
-    and end <= sent.received + max_lead
+    and sent.input_delay == delay(session)
+    and 0 <= end - delay(session) <= sent.received + max_lead
     and end <= pressed(session).size
     and sent.inputs == pressed(session)[sent.first..end]
 }
@@ -78,25 +113,30 @@ spec fn are_fingerprints_heard_truly(speaker: Side, listener: Session) -> Bool {
   (listener.peer_offers else offers) == offers
     and speaker.session.comparer.delivered <= count <= own_fingerprints(speaker.session).size
     and heard_fingerprints(listener) == own_fingerprints(speaker.session)[..count]
+    and (not (offers and listener.timeline.offers_fingerprints)
+      or (heard(listener).size - delay(speaker.session)) / 10 - 12 <= count)
     and every sent in speaker.sent {
       (sent.packet.batch is not none) == offers
-        and (not listener.timeline.offers_fingerprints or has_true_batch(sent, speaker.session))
+        and (not listener.timeline.offers_fingerprints
+          or has_true_batch(sent, speaker.session, delay(listener)))
     }
 }
 
 // Whether a packet's batch, if it has one, is true of a session. That too stays true.
-spec fn has_true_batch(sent: Sent, session: Session) -> Bool {
+spec fn has_true_batch(sent: Sent, session: Session, listener_delay: Int) -> Bool {
   batch = sent.packet.batch else return true
   end = batch.first + batch.fingerprints.size
   batch.first <= session.comparer.delivered
-    and sent.played / 10 - 24 <= batch.received <= heard_fingerprints(session).size
+    and (sent.played - listener_delay) / 10 - 24
+      <= batch.received
+      <= heard_fingerprints(session).size
     and sent.played - max_lead <= sent.confirmed <= min(sent.played, sent.heard)
     and end == sent.confirmed / 10
     and end <= own_fingerprints(session).size
     and batch.fingerprints == own_fingerprints(session)[batch.first..end]
 }
 
-// Either side may have any limit, and may offer fingerprints or not.
+// Either side may have any limit and any input delay, and may offer fingerprints or not.
 pub fn Match.new(for_one: Config, for_two: Config) -> Match {
   one = Session.new(Config { ..for_one, player: :one })
   two = Session.new(Config { ..for_two, match_id: for_one.match_id, player: :two })
@@ -105,7 +145,7 @@ pub fn Match.new(for_one: Config, for_two: Config) -> Match {
 
 pub fn Match.turn(edit self) { swap(edit @here, edit @there) }
 
-pub fn Match.advance(edit self, buttons: Buttons) { _ = @here.session.advance(buttons) }
+pub fn Match.advance(edit self, buttons: Buttons) { @here.advance(buttons) }
 
 pub fn Match.settle(edit self) { _ = @here.session.settle() }
 
@@ -118,10 +158,11 @@ pub fn Match.deliver(edit self, which: Size) {
   // A real packet is never refused, however late it is.
   claim succeeds
 
-  // **No lost presses.** It brings every input that was played before it was sent, and the news of
-  // every one that had arrived by then.
+  // **No lost presses.** It brings the empty frames and every input that was given before it was
+  // sent, and the news of every one that had arrived by then.
   spec sent = old @there.sent[which]
-  claim heard(@here.session).size == max(heard(old @here.session).size, sent.played)
+  claim heard(@here.session).size
+    == max(heard(old @here.session).size, sent.played + delay(@there.session))
   claim @here.session.delivered_frames() == max(old @here.session.delivered_frames(), sent.heard)
 
   // It also brings every fingerprint that was final by then.
@@ -132,15 +173,15 @@ pub fn Match.deliver(edit self, which: Size) {
   @here.session.receive(@there.sent[which].datagram)
 }
 
-// **One fight.** Each confirmed frame was played with what the two players really pressed on it.
+// **One fight.** Each confirmed frame was played with what the two players really pressed, moved
+// later by their own delays.
 pub proof fn confirmed_frames_are_as_with_no_lag(duel: Match) {
   mine = duel.here.session
-  theirs = duel.there.session
-  one = if mine.timeline.player is :one { mine } else { theirs }
-  two = if mine.timeline.player is :two { mine } else { theirs }
+  one = if mine.timeline.player is :one { duel.here } else { duel.there }
+  two = if mine.timeline.player is :two { duel.here } else { duel.there }
   claim every frame in 0..mine.confirmed_frames() {
     played = mine.timeline.fight.history[frame]
-    played.one == pressed(one)[frame] and played.two == pressed(two)[frame]
+    played.one == one.held_on(frame) and played.two == two.held_on(frame)
   }
 }
 
@@ -160,11 +201,13 @@ pub proof fn delivered_inputs_have_arrived(duel: Match) {
   claim heard(duel.there.session)[..delivered] == pressed(duel.here.session)[..delivered]
 }
 
-// **No lost presses.** One packet is enough to confirm every frame that both sides have played.
+// **No lost presses.** One packet is enough to confirm every frame that both sides have played, and
+// as many more as the other side's delay.
 pub fn Match.catch_up(edit self) {
   claim succeeds
   claim heard(@here.session) == pressed(@there.session)
-  claim @here.session.confirmed_frames() == min(@here.session.frame(), @there.session.frame())
+  claim @here.session.confirmed_frames()
+    == min(@here.session.frame(), @there.session.frame() + delay(@there.session))
 
   @turn()
   @send()
@@ -185,9 +228,10 @@ pub fn Match.finish(edit self) {
   proof histories_match(self, @here.session.frame())
 }
 
-// **No freeze.** When a packet gets through, a side that isn't in front plays within two ticks.
+// **No freeze.** When a packet gets through, a side plays within two ticks, unless it's in front by
+// more than the other side's delay.
 pub fn Match.resume(edit self, buttons: Buttons) {
-  require @here.session.frame() <= @there.session.frame()
+  require @here.session.frame() <= @there.session.frame() + delay(@there.session)
   claim succeeds and @here.session.frame() > old @here.session.frame()
 
   @catch_up()
@@ -204,6 +248,16 @@ pub fn Match.resume_late(edit self, which: Size, buttons: Buttons) {
   @deliver(which)
   @advance(buttons)
   @advance(buttons)
+}
+
+// **Early is free.** A frame whose input has arrived is played with no snapshot. It's confirmed at
+// once, and so is never rewound to.
+pub fn play_on_an_early_input(edit session: Session, buttons: Buttons) {
+  require session.frame() < session.timeline.remote.size
+  claim Engine.save.calls.size == 0
+  claim session.confirmed_frames() == session.frame()
+
+  _ = session.advance(buttons)
 }
 
 // **Strays are harmless.** Whatever a session of another match has done, its packet is refused.
@@ -308,11 +362,14 @@ pub proof fn nothing_is_compared_unless_both_offer(duel: Match) {
 }
 
 // One packet is enough, however late. By the end of the next `settle`, there's drift or else each
-// checkpoint that its sender had confirmed is agreed.
+// checkpoint that its sender had confirmed is agreed, as far as this side has played. That only
+// falls short if this side has an input delay.
 pub fn Match.compare(edit self, which: Size) {
   require which < @there.sent.size
-  spec checkpoint = old @there.sent[which].confirmed / 10 * 10
+  spec confirmed = old @there.sent[which].confirmed
+  spec checkpoint = min(confirmed, old @here.session.frame()) / 10 * 10
   claim succeeds
+  claim if @both_offer() { confirmed <= @here.session.frame() + delay(@here.session) }
   claim if @both_offer() {
     @here.session.drift() is not none or @here.session.agreed_frames() >= checkpoint
   }
@@ -346,7 +403,7 @@ pub fn Audience.advance_listener(edit self, buttons: Buttons) { _ = @listener.ad
 
 pub fn Audience.settle_listener(edit self) { _ = @listener.settle() }
 
-pub fn Audience.advance_run(edit self, buttons: Buttons) { _ = @run.session.advance(buttons) }
+pub fn Audience.advance_run(edit self, buttons: Buttons) { @run.advance(buttons) }
 
 pub fn Audience.settle_run(edit self) { _ = @run.session.settle() }
 

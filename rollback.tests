@@ -341,7 +341,9 @@ test "a refused packet ties nothing" {
 }
 
 test "only frames that were sent before any tie can be confirmed across a restart" {
-  var (ann, old_bo) = opening()
+  input_delay: InputDelay = each(0, 3)
+  var ann = side(:one, input_delay: input_delay), old_bo = side(:two)
+  old_bo.play_until(4, 2)
   while ann.advance(1) is :advanced {}
   untied = ann.session.packet()
   ann.hear(old_bo)
@@ -355,7 +357,7 @@ test "only frames that were sent before any tie can be confirmed across a restar
     expect bo.hear(ann) fails :restarted
   }
 
-  expect ann.session.confirmed_frames() == 4 and bo.session.confirmed_frames() == 8
+  expect ann.session.confirmed_frames() == 4 and bo.session.confirmed_frames() == 8 + input_delay
 }
 
 // Each run of a game holds its own number as its buttons, so a frame shows whose input it has.
