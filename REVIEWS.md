@@ -40,3 +40,51 @@ All of it was through the C++ interface, on a release build.
 - 1.8 million altered packets with right checksums, and an empty one. None caused a crash.
 - Snapshots from 0 bytes to 8 MB that change size, a global session, and linking into a shared library. Memory stayed flat over 20 million frames, and over a match that moved through 20,000 threads.
 - Rehearsals at depths from 1 to 120, with state left out of the snapshot at a known frame. Each reported that frame.
+
+## 2027-01-06, a second review, of ead9894
+The easing bug above also happens with the default settings and no loss, and there's one small new bug. I found no wrong fight, lost input or false verdict. Links and minutes are as above.
+
+### Bug: easing keeps pushing the other side into waiting, even with equal limits and no loss
+This may be the same bug as the one above. But that review and README.md say that it takes unequal limits and lost packets, and it needs neither, so try any fix on these inputs too.
+
+**Input.** Both sides have the default settings, which are a limit of 8 and no input delay. They play 36,000 ticks on a link of lag 3. Every two seconds, player two's packets are held up for a moment: those made on a tick t with t % 120 >= 112 arrive, in order, with the one made on the next multiple of 120. None is lost.
+
+**Right answer.** NOTES.md says "Easing doesn't push a side past its own limit", and README.md says that it "then stops, on steady and jittery links". So player one should wait a few times at first, and then both should play on every tick. There's room for that: if the caller ignores `easing`, by calling `advance` again at once, player one waits 3 times in all, the last on tick 122, and player two never guesses more than 6 frames.
+
+**What it did.** Player two was told `easing` 598 times and player one `too_far_ahead` 599 times, right to the end. Each player loses about a tick a second. The fight itself is right.
+
+It also happens on these links, with the same settings and as many ticks. Each range is over five random runs.
+
+| Player one's packets | Player two's packets | Player two eases | Player one waits | Waits if `easing` is ignored |
+|-|-|-|-|-|
+| Take 3 ticks | Take 3, and are then held until the next tenth tick | 1,079 | 1,083 | 4 |
+| Take 5 ticks | Take 5 to 11 at random, and none is lost | 136 to 167 | 138 to 169 | 3 |
+| Take 6 ticks | Take 6, and one in five is lost at random | 33 to 56 | 36 to 73 | 6 to 21 |
+
+### Small bug: a game that quits from `step` aborts if its session is static
+**Input.** A program has a `static rollback::Session`, and has written a line to a replay file with `fputs`. Its `step` calls `std::exit(0)` when the local player presses a quit button.
+
+**Right answer.** The program exits with 0, and the file has its line, as happens if the session is a local variable. README.md and rollback.hpp only forbid a Game to call its Session, and this Game's code has no such call.
+
+**What it did.** It printed "rollback: a Game called the Session that was calling it" and died of SIGABRT, and the file was empty. A static `Rehearsal` does the same.
+
+### For the owner to decide
+These go on from the six above. README.md names the gap in 9, and none of the others.
+
+7. **A rehearsal can miss a field that the snapshot leaves out, if the field's cycle divides the depth.** A counter has a flag that flips on every step, and that its snapshot leaves out. Each step adds player one's buttons if the flag is set, and player two's if not. Nobody presses anything for 120 frames, and then both press at random. In 3,600 frames, no even depth reported anything, 8 and 120 included, and every odd depth did. The same engine drifted in 100 of 100 matches at lag 3. Cycles of 3, 4 and 60 frames were missed at their multiples too. The rehearsal does what its ticket asked. Should README.md say to rehearse at depth 1 as well?
+8. **While a `step` has yielded its fiber, nothing else may touch its session.** rollback.hpp allows yielding. But the main loop, on the same thread, then aborted if it read `frame()`, called `packet()` or destroyed the session to leave the match. The message blamed the Game. Should rollback.hpp warn of that?
+9. **Muting replays, as the example does, can hide the turn of the match.** On the demo's link, player one would hear the winning blow on frame 82, which never landed, and never hear the parry that stopped it.
+10. **A friend's older build looks like a damaged link.** This build and the one from before input delay (8fc214d) refused all of each other's packets as `malformed`, and each stopped at frame 8. The ticket let the layout change. But README.md says that such a packet is no worse than a lost one, and not that the builds have to match.
+11. **rollback.cpp doesn't compile with `-fno-exceptions`,** which many games use, though rollback.hpp says to compile it with the game.
+
+### What else I tried
+All of it was through the C++ interface, on a release build.
+- Clocks that differ by 0.1% to 20%. Up to 9%, easing alone kept the sides in step. At 20%, half of the faster side's pauses were `too_far_ahead`.
+- Callers that play two to four frames for each packet, or only send on every second to sixth tick. Also 6,000 random steady matches in which either side may play two frames at a time, and each way has its own lag. Easing always ended.
+- A five-second freeze of one game, and as long an outage one way or both, at limits of 8, 30 and 120. Play resumed, with the right fight.
+- A lag that's drawn again from 3 to 7 ticks every half second, each way. Each side eased five to eight times a minute, where neither would have had to wait. That follows NOTES.md's rule.
+- One match of just over 2^32 frames, with limits of 120 and delays of 10 and 3. Every frame was agreed, it ended as with no lag, and the widest packet was 1,164 bytes.
+- Matches and rehearsals on eight threads at once, with the C and C++ under the address, undefined-behavior and thread sanitizers. They reported nothing.
+- Each of a real packet's first 48 prefixes, filled to 20,000 bytes with each byte and given a right checksum, on a fiber. Nothing crashed, or went deep into the stack.
+- The demo built with `-fno-rtti`, `-fshort-enums`, `-flto -O3` and C++23. It ended with the usual winner.
+- Sizes. Packets were 41 to 64 bytes at lags of 1 to 8, with one button. Each snapshot costs about 50 bytes beyond its own, so a session with 120 empty ones holds 9 KB.
