@@ -198,11 +198,11 @@ struct Digester : Engine {
   }
 };
 
-// The number is from the last build that had no input delay.
-void with_no_delay_engines_get_the_calls_that_they_always_got() {
+std::uint64_t digest_of_duels(Setup (*make_setup)(unsigned seed), bool ignores_easing) {
   std::uint64_t digest = 0;
   for (unsigned seed = 0; seed < 300; seed++) {
-    Match<Digester> match(random_setup(seed));
+    Match<Digester> match(make_setup(seed));
+    for (auto &machine : match.machines) machine.ignores_easing = ignores_easing;
     while (!match.is_finished()) {
       CHECK(match.now < 1'000'000);
       match.tick();
@@ -211,8 +211,17 @@ void with_no_delay_engines_get_the_calls_that_they_always_got() {
 
     for (const auto &machine : match.machines) digest = digest * 31 + machine.game.digest;
   }
+  return digest;
+}
 
-  CHECK(digest == 0x1a87'e293'fddb'ea1e);
+// The number is from the last build that had no input delay.
+void with_no_delay_engines_get_the_calls_that_they_always_got() {
+  CHECK(digest_of_duels(random_setup, false) == 0x1a87'e293'fddb'ea1e);
+}
+
+// This number doesn't depend on when a side eases, so a change to that must leave it alone.
+void apart_from_easing_engines_get_the_calls_that_they_always_got() {
+  CHECK(digest_of_duels(random_setup_with_delays, true) == 0xff4d'86e2'f904'227a);
 }
 
 }  // namespace
@@ -228,5 +237,6 @@ int main() {
   random_duels_over_random_links_end_as_with_no_lag(random_setup_with_delays);
   delays_that_cover_the_round_trip_end_the_rewinds();
   with_no_delay_engines_get_the_calls_that_they_always_got();
+  apart_from_easing_engines_get_the_calls_that_they_always_got();
   std::puts("duel_test: passed");
 }

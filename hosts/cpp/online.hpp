@@ -74,6 +74,7 @@ struct Machine {
   Game game;
   rollback::Session session;
   Script script;
+  bool ignores_easing = false;
   int stalls = 0, easings = 0;
   std::map<rollback::BadPacket, std::vector<Packet>> refused;
 
@@ -98,7 +99,9 @@ struct Machine {
     }
 
     // It plays on after the last blow, which can't be agreed until the next checkpoint.
-    const rollback::Progress progress = session.advance(buttons_at(script, session.frame()));
+    const Buttons buttons = buttons_at(script, session.frame());
+    rollback::Progress progress = session.advance(buttons);
+    if (ignores_easing && progress == rollback::Progress::easing) progress = session.advance(buttons);
     stalls += progress == rollback::Progress::too_far_ahead;
     easings += progress == rollback::Progress::easing;
 
