@@ -9,6 +9,7 @@ dist/drift_test
 dist/duel_test
 dist/limits_test
 dist/rehearsal_test
+dist/pace_test
 dist/demo
 
 # Builds README.md's example by README.md's own command, in a folder of its own, and runs it.

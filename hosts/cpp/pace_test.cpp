@@ -1,0 +1,128 @@
+// Plays long matches over links that keep to a timetable, and looks at who has to wait.
+#include <array>
+#include <functional>
+#include <map>
+#include <random>
+
+#include "check.hpp"
+#include "counter.hpp"
+
+using namespace rollback;
+
+namespace {
+
+// One direction of a link: when a packet that's made on a tick arrives, unless it's lost.
+using Route = std::function<std::optional<int>(int made)>;
+
+Route steady(int lag) {
+  return [=](int made) { return made + lag; };
+}
+
+// One player's settings, and the route that their packets take.
+struct Setup {
+  Route route;
+  int max_rollback = 8;
+  int input_delay = 0;
+};
+
+struct Side {
+  Setup setup;
+  counter::Engine<> game;
+  Session session;
+  std::multimap<int, std::vector<std::uint8_t>> inbox;  // By time of arrival.
+  int easings = 0, stalls = 0;
+
+  Side(Player player, const Setup &chosen)
+      : setup(chosen), session({7, player, chosen.max_rollback, chosen.input_delay}, game) {}
+
+  std::int64_t guesses() const { return session.frame() - session.confirmed_frames(); }
+
+  // Accepts the packets that are due, is called to play with new buttons, and makes a packet.
+  void tick(int now, Side &other) {
+    while (!inbox.empty() && inbox.begin()->first <= now) {
+      CHECK(!session.receive(inbox.extract(inbox.begin()).mapped()));
+    }
+
+    const Progress progress = session.advance(now + 1);
+    easings += progress == Progress::easing;
+    stalls += progress == Progress::too_far_ahead;
+
+    if (const auto due = setup.route(now)) other.inbox.emplace(*due, session.packet());
+  }
+};
+
+struct Match {
+  std::array<Side, 2> sides;
+  int now = 0;
+
+  Match(const Setup &one, const Setup &two, bool is_exchanged = false)
+      : sides{{{Player::one, is_exchanged ? two : one},
+               {Player::two, is_exchanged ? one : two}}} {}
+
+  void play_until(int end) {
+    for (; now < end; now++) {
+      for (int side : {0, 1}) sides[side].tick(now, sides[1 - side]);
+    }
+  }
+
+  // Plays until `end`, and returns how often either side eased or was too far ahead from `start` on.
+  int waits_between(int start, int end) {
+    play_until(start);
+    for (Side &side : sides) side.easings = side.stalls = 0;
+    play_until(end);
+    return sides[0].easings + sides[0].stalls + sides[1].easings + sides[1].stalls;
+  }
+};
+
+// Lag 3, but the last eight packets of every two seconds come with the one after them.
+std::optional<int> held_up(int made) {
+  return (made % 120 >= 112 ? made / 120 * 120 + 120 : made) + 3;
+}
+
+void packets_that_are_held_up_soon_cost_no_tick() {
+  const Route in_batches = [](int made) { return (made + 3 + 9) / 10 * 10; };
+  for (const bool is_exchanged : {false, true}) {
+    for (const Route &rough : {Route(held_up), in_batches}) {
+      CHECK(Match({steady(3)}, {rough}, is_exchanged).waits_between(1200, 36'000) == 0);
+    }
+  }
+}
+
+void nor_do_packets_that_are_lost_when_the_limits_differ() {
+  for (const bool is_exchanged : {false, true}) {
+    for (const auto &[lag, input_delay] : {std::pair{10, 0}, {10, 2}, {6, 0}}) {
+      const Route lossy = [lag = lag](int made) {
+        return made % 120 >= 116 ? std::nullopt : std::optional(made + lag);
+      };
+      Match match({steady(lag), 8, input_delay}, {lossy, 30, input_delay}, is_exchanged);
+      CHECK(match.waits_between(1200, 36'000) == 0);
+    }
+  }
+}
+
+void jitter_seldom_costs_a_tick() {
+  for (unsigned seed = 0; seed < 3; seed++) {
+    std::mt19937 random(seed);
+    Match match({steady(5)}, {[&](int made) { return made + 5 + int(random() % 7); }});
+    match.play_until(36'000);
+    for (const Side &side : match.sides) CHECK(side.easings <= 40 && side.stalls <= 45);
+  }
+}
+
+void easing_resumes_once_the_link_is_steady() {
+  Match match({steady(3)}, {[](int made) { return made < 3600 ? held_up(made) : made + 3; }});
+  for (int tick = 5400; tick < 6000; tick++) {
+    CHECK(match.waits_between(tick, tick + 1) == 0);
+    CHECK(std::abs(match.sides[0].guesses() - match.sides[1].guesses()) <= 2);
+  }
+}
+
+}  // namespace
+
+int main() {
+  packets_that_are_held_up_soon_cost_no_tick();
+  nor_do_packets_that_are_lost_when_the_limits_differ();
+  jitter_seldom_costs_a_tick();
+  easing_resumes_once_the_link_is_steady();
+  std::puts("pace_test: passed");
+}
