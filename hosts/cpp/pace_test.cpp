@@ -23,6 +23,8 @@ struct Setup {
   Route route;
   int max_rollback = 8;
   int input_delay = 0;
+  int first_tick = 0;  // Before this, the player only trades packets.
+  int slow_every = 0;  // A slower clock misses one tick in this many.
 };
 
 struct Side {
@@ -39,13 +41,17 @@ struct Side {
 
   // Accepts the packets that are due, is called to play with new buttons, and makes a packet.
   void tick(int now, Side &other) {
+    if (setup.slow_every > 0 && now % setup.slow_every == 0) return;
+
     while (!inbox.empty() && inbox.begin()->first <= now) {
       CHECK(!session.receive(inbox.extract(inbox.begin()).mapped()));
     }
 
-    const Progress progress = session.advance(now + 1);
-    easings += progress == Progress::easing;
-    stalls += progress == Progress::too_far_ahead;
+    if (now >= setup.first_tick) {
+      const Progress progress = session.advance(now + 1);
+      easings += progress == Progress::easing;
+      stalls += progress == Progress::too_far_ahead;
+    }
 
     if (const auto due = setup.route(now)) other.inbox.emplace(*due, session.packet());
   }
@@ -117,6 +123,58 @@ void easing_resumes_once_the_link_is_steady() {
   }
 }
 
+// A route on which the packets of `length` ticks in every `period` are held up.
+struct HoldUps {
+  enum Fate { lost, queued, overtaken };
+
+  int lag, period, phase, length;
+  Fate fate;
+
+  std::optional<int> operator()(int made) const {
+    const int ticks_left = length - (made + phase) % period;
+    if (ticks_left <= 0) return made + lag;
+    if (fate == lost) return std::nullopt;
+    return made + lag + (fate == queued ? ticks_left : length);
+  }
+};
+
+// Either way or both. So the packets that would tell of one hold-up may be lost in the other.
+void any_hold_up_that_the_limits_have_room_for_soon_costs_no_tick() {
+  std::mt19937 random(1);
+  const auto below = [&](int limit) { return static_cast<int>(random() % limit); };
+  for (int round = 0; round < 500; round++) {
+    const int period = 60 + below(181), phases = below(2) ? period : 12;
+
+    // Each side has to guess for as long as the other's inputs may take, less the other's delay.
+    Setup setups[2];
+    int to_guess = 0;
+    for (Setup &setup : setups) {
+      const HoldUps route = {1 + below(12), period, below(phases), below(3) ? below(16) : 0,
+                             static_cast<HoldUps::Fate>(below(3))};
+      setup = {.route = route, .input_delay = below(2) ? below(11) : 0};
+      to_guess += route.lag + route.length - setup.input_delay;
+    }
+
+    // Half of the time there's hardly any room to spare.
+    const int room = std::max(to_guess, 2) + below(below(2) ? 3 : 30);
+    setups[0].max_rollback = 1 + below(room - 1);
+    setups[1].max_rollback = room - setups[0].max_rollback;
+    setups[below(2)].first_tick = below(2) ? below(60) : 0;
+    CHECK(Match(setups[0], setups[1]).waits_between(1200, 3000) == 0);
+  }
+}
+
+// The faster side has to lose the ticks that the other misses, and no more.
+void a_slower_clock_is_helped_without_being_pushed_past_its_limit() {
+  for (const int slow_every : {20, 100, 1000}) {
+    for (const Route &route : {steady(3), Route(held_up)}) {
+      Match match({route}, {.route = steady(3), .slow_every = slow_every});
+      const int waits = match.waits_between(6000, 12'000);
+      CHECK(match.sides[0].easings == waits && std::abs(waits - 6000 / slow_every) <= 1);
+    }
+  }
+}
+
 }  // namespace
 
 int main() {
@@ -124,5 +182,7 @@ int main() {
   nor_do_packets_that_are_lost_when_the_limits_differ();
   jitter_seldom_costs_a_tick();
   easing_resumes_once_the_link_is_steady();
+  any_hold_up_that_the_limits_have_room_for_soon_costs_no_tick();
+  a_slower_clock_is_helped_without_being_pushed_past_its_limit();
   std::puts("pace_test: passed");
 }
