@@ -24,6 +24,7 @@ These are about sessions, and not rehearsals, unless they say so. Rules 1, 5, 6 
 16. **Comparing is free.** It adds no rewind, snapshot or wait. An engine that offers no fingerprints is never asked for one.
 17. **Bounded memory.** A session doesn't grow with the length of the match, and a rehearsal only grows with its depth.
 18. **Early is free.** An input that arrives before its frame is played never costs a snapshot or a rewind.
+19. **Hold-ups settle.** When the same short hold-up comes every couple of seconds, and our limits have room for it, we soon both play on every tick.
 
 ## Other rules
 - A player's input is 32 bits a frame, which the library only compares.
@@ -36,7 +37,7 @@ These are about sessions, and not rehearsals, unless they say so. Rules 1, 5, 6 
 - A side eases off when it has been about a frame and a half in front for a while. A gap of one frame is left alone.
 - Being in front goes by how far each side has played beyond the other's inputs. So a side with the longer input delay eases back by about half of the difference, even if neither side is guessing.
 - Trading packets before play begins causes no easing, though they carry a delay's empty frames.
-- Easing doesn't push a side past its own limit. It shares the lag out evenly, as far as the two `max_rollback`s allow. If one is too small for its half, the other side stays in front and guesses the rest.
+- Easing doesn't push a side past its own limit. It shares the lag out evenly, as far as the two `max_rollback`s allow. If one is too small for its half, or for a recent hold-up, the other side stays in front and guesses the rest.
 - An engine that offers fingerprints is asked at every checkpoint, even once there's drift, or the other side is known to offer none.
 - A side with an input delay may get a checkpoint's fingerprint before it has played that far. It's compared by the call that confirms the checkpoint.
 - Fingerprints are still sent and acknowledged after drift. None are if either side offers none, so the delivered checkpoint stays at 0.

@@ -6,6 +6,10 @@
 //
 // A pause hands one frame of this side's lead to the other. That side can't take more than its own
 // `max_rollback`, and would only have to wait too. So any lead beyond that isn't counted.
+//
+// A hold-up needs room too, though it's over too soon to show in an average. The two leads add up
+// to the round trip, less the input delays, and a pause doesn't change that sum. So if the longest
+// recent round trip comes again, the other side may have to take all of it but this side's lead.
 
 import ./timeline { MaxRollback, max_input_delay, max_lead, max_reach }
 
@@ -21,19 +25,43 @@ const smoothing = 16
 // A side that's one frame in front is left alone, or jitter would have the two pausing in turn.
 const tolerance = frame_parts * 3 / 2
 
-// How many frames a side has played beyond the other's inputs. Those may reach beyond its own,
-// which are themselves ahead of what it has played.
-pub type Lead = Int where -(max_reach + max_input_delay) <= it <= max_lead
-type Estimate = Int where -max_reach * frame_parts <= it <= max_reach * frame_parts
+// A round trip is remembered for at least this many frames, and at most twice as many.
+const memory_span = 300
+
+// The other's inputs may reach beyond a side's own, which are themselves ahead of its play.
+const min_lead = -(max_reach + max_input_delay)
+
+// How many frames a side has played beyond the other's inputs.
+pub type Lead = Int where min_lead <= it <= max_lead
+type RoundTrip = Int where 2 * min_lead <= it <= 2 * max_lead
+type Estimate = Int where -2 * max_reach * frame_parts <= it <= max_reach * frame_parts
 type Countdown = Int where 0 <= it <= pause_spacing
+type SpanAge = Int where 0 <= it < memory_span
+
+// The longest round trip in the present span of frames, and in the one before it.
+type RoundTrips {
+  present: RoundTrip = 2 * min_lead,
+  earlier: RoundTrip = 2 * min_lead,
+  age: SpanAge = 0,
+}
+
+fn RoundTrips.longest(self) -> RoundTrip { max(@present, @earlier) }
+
+// Notes one frame's round trip.
+fn RoundTrips.add(edit self, round_trip: RoundTrip) {
+  @present = max(@present, round_trip)
+  if @age < memory_span - 1 { @age += 1 } else { self = RoundTrips { earlier: @present } }
+}
 
 // Where the other side stood when it sent a packet.
 type Report { lead: Lead, max_rollback: MaxRollback }
 
 pub type Pacer {
   in_front_by: Estimate = 0,
-  // What the other side has reported since the last frame. Old news would skew the estimate.
+  // The other side's latest report, and whether it came since the last frame.
   report: Report? = none,
+  is_report_new: Bool = false,
+  round_trips: RoundTrips = RoundTrips {},
   // How many frames have to be played before the next pause.
   pub readonly countdown: Countdown = pause_spacing,
 }
@@ -43,6 +71,7 @@ pub fn Pacer.new() -> Pacer { Pacer {} }
 // Notes the lead that the other side had when it sent its newest packet, and the most that it may.
 pub fn Pacer.hear(edit self, lead: Lead, max_rollback: MaxRollback) {
   @report = Report { lead, max_rollback }
+  @is_report_new = true
 }
 
 // Notes that a frame was played, which left this side with `local_lead`.
@@ -54,9 +83,28 @@ pub fn Pacer.count_frame(edit self, local_lead: Lead) {
     @in_front_by <= max(old @in_front_by, room * frame_parts / 2)
   }
 
+  // Nor does it push the other side past its limit in the next hold-up. If that side would have no
+  // room in the longest recent round trip, then no report brings this one to the point of pausing.
+  claim if @report is some(other) {
+    longest = @round_trips.longest()
+    longest >= local_lead + other.lead
+      and (longest - local_lead < other.max_rollback
+        or @in_front_by <= max(old @in_front_by, tolerance - 1))
+  }
+
   if @countdown > 0 { @countdown -= 1 }
-  remote = @report.take() else return
-  measured = (min(local_lead, remote.max_rollback) - remote.lead) * frame_parts / 2
+  remote = @report else return
+
+  // Silence counts too, since the packets that would tell of a hold-up may be lost in it.
+  @round_trips.add(local_lead + remote.lead)
+
+  // But old news would skew the estimate.
+  if not replace(edit @is_report_new, false) { return }
+  gap = (min(local_lead, remote.max_rollback) - remote.lead) * frame_parts / 2
+
+  // A pause needs one frame of this room. With less, the gap is counted as short of the tolerance.
+  room_at_worst = remote.max_rollback - (@round_trips.longest() - local_lead)
+  measured = min(gap, tolerance + (room_at_worst - 1) * frame_parts / 2)
   @in_front_by += (measured - @in_front_by) / smoothing
 }
 
