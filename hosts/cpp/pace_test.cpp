@@ -1,8 +1,11 @@
 // Plays long matches over links that keep to a timetable, and looks at who has to wait.
+// It reads README.md, so run it in the package's folder.
 #include <array>
+#include <fstream>
 #include <functional>
 #include <map>
 #include <random>
+#include <string>
 
 #include "check.hpp"
 #include "counter.hpp"
@@ -27,9 +30,18 @@ struct Setup {
   int slow_every = 0;  // A slower clock misses one tick in this many.
 };
 
+struct Engine : counter::Engine<> {
+  int rewinds = 0;
+
+  void restore(std::span<const std::uint8_t> snapshot) noexcept override {
+    counter::Engine<>::restore(snapshot);
+    rewinds++;
+  }
+};
+
 struct Side {
   Setup setup;
-  counter::Engine<> game;
+  Engine game;
   Session session;
   std::multimap<int, std::vector<std::uint8_t>> inbox;  // By time of arrival.
   int easings = 0, stalls = 0;
@@ -175,6 +187,32 @@ void a_slower_clock_is_helped_without_being_pushed_past_its_limit() {
   }
 }
 
+// The delay that each row of README.md's table gives, by its ping.
+std::map<int, int> advised_delays() {
+  std::map<int, int> delays;
+  std::ifstream readme("README.md");
+  for (std::string line; std::getline(readme, line);) {
+    int ping, delay;
+    if (std::sscanf(line.c_str(), "| %d ms | %d |", &ping, &delay) == 2) delays[ping] = delay;
+  }
+
+  CHECK(!delays.empty());
+  return delays;
+}
+
+void each_advised_delay_spares_both_players_however_late_one_starts() {
+  for (const auto &[ping, delay] : advised_delays()) {
+    const int lag = (ping * 60 + 1999) / 2000;  // Half of the ping, in frames, rounded up.
+    for (int first_tick = 0; first_tick <= 60; first_tick++) {
+      Match match({steady(lag), 8, delay}, {steady(lag), 8, delay, first_tick});
+      match.play_until(1800);
+      for (Side &side : match.sides) side.game.rewinds = 0;
+      CHECK(match.waits_between(1800, 2400) == 0);
+      for (const Side &side : match.sides) CHECK(side.game.rewinds == 0);
+    }
+  }
+}
+
 }  // namespace
 
 int main() {
@@ -184,5 +222,6 @@ int main() {
   easing_resumes_once_the_link_is_steady();
   any_hold_up_that_the_limits_have_room_for_soon_costs_no_tick();
   a_slower_clock_is_helped_without_being_pushed_past_its_limit();
+  each_advised_delay_spares_both_players_however_late_one_starts();
   std::puts("pace_test: passed");
 }
