@@ -147,13 +147,13 @@ void random_duels_over_random_links_end_as_with_no_lag(Setup (*make_setup)(unsig
 }
 
 // README.md's advice: however they're split, the two delays have to add up to the round trip, and
-// three frames more for the gap that easing leaves alone.
+// two frames more for the gap that easing leaves alone.
 void delays_that_cover_the_round_trip_end_the_rewinds() {
   for (int lag = 1; lag <= 10; lag++) {
     for (unsigned seed = 0; seed < 121; seed++) {
       Setup setup = random_setup_with_delays(seed);
       const auto [one, two] = setup.input_delay;
-      if (one + two < 2 * lag + 3) continue;
+      if (one + two < 2 * lag + 2) continue;
       setup.conditions = both_ways({.delay = lag}).conditions;
 
       // Easing takes a few seconds to share the delays out.

@@ -203,6 +203,7 @@ std::map<int, int> advised_delays() {
 void each_advised_delay_spares_both_players_however_late_one_starts() {
   for (const auto &[ping, delay] : advised_delays()) {
     const int lag = (ping * 60 + 1999) / 2000;  // Half of the ping, in frames, rounded up.
+    CHECK(delay == std::min(lag + 1, 10));
     for (int first_tick = 0; first_tick <= 60; first_tick++) {
       Match match({steady(lag), 8, delay}, {steady(lag), 8, delay, first_tick});
       match.play_until(1800);
