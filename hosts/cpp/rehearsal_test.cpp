@@ -86,6 +86,38 @@ void a_field_that_the_snapshot_leaves_out_is_found() {
   check_the_bonus_is_found(1, {.frame = 5, .first = 18, .replayed = 19});
 }
 
+// Its snapshot leaves out a flag, which is set for one step in every `cycle`.
+struct FlagCounter : counter::Engine<> {
+  int cycle, steps = 0;
+
+  explicit FlagCounter(int length) : cycle(length) {}
+
+  void step(std::int64_t, Inputs inputs, bool) noexcept override {
+    count += steps++ % cycle == 0 ? inputs.one : inputs.two;
+  }
+};
+
+// Nobody holds anything at first, while the rewinds are still short of the depth.
+std::optional<Mismatch> rehearse_a_cycle(int cycle, int depth) {
+  FlagCounter game(cycle);
+  Rehearsal rehearsal(depth, game);
+  for (int frame = 0; frame < 3600; frame++) {
+    const Inputs inputs = frame < 120 ? Inputs{} : Inputs{1, 2};
+    if (const auto mismatch = rehearsal.advance(inputs)) return mismatch;
+  }
+  return std::nullopt;
+}
+
+void a_cycle_is_missed_at_the_depths_that_it_divides_and_found_at_depth_1() {
+  CHECK(rehearse_a_cycle(2, 1) == (Mismatch{.frame = 120, .first = 1, .replayed = 2}));
+  CHECK(!rehearse_a_cycle(2, 8));
+
+  for (int cycle = 2; cycle <= 120; cycle++) {
+    CHECK(rehearse_a_cycle(cycle, 1));
+    if (120 % cycle == 0) CHECK(!rehearse_a_cycle(cycle, 120));
+  }
+}
+
 bool is_accepted(int depth, Game &&game) {
   try {
     Rehearsal rehearsal(depth, game);
@@ -111,6 +143,7 @@ int main() {
   each_call_plays_a_frame_and_replays_the_latest();
   the_duel_rehearses_to_its_end();
   a_field_that_the_snapshot_leaves_out_is_found();
+  a_cycle_is_missed_at_the_depths_that_it_divides_and_found_at_depth_1();
   a_bad_depth_or_a_game_without_fingerprints_throws();
   std::puts("rehearsal_test: passed");
 }

@@ -158,6 +158,7 @@ class Session {
 };
 
 // Finds a game's rewinding bugs on one machine, with no link. Use it from one thread at a time.
+// Unsaved state can be missed if its cycle divides the depth, so rehearse at depth 1 too.
 class Rehearsal {
  public:
   // The game has to be at frame 0, and to outlive the rehearsal. Throws std::invalid_argument unless
