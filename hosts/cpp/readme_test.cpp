@@ -107,6 +107,35 @@ std::array<Screen, 2> play_the_comeback(duel::Conditions from_one, duel::Conditi
   return screens;
 }
 
+// Plays the example against an engine that offers no fingerprints, and expects it to announce the
+// ending that the duel has with no lag.
+Screen play_against_a_plain_engine(const duel::Setup &setup, int side) {
+  Screen seen = {setup.scripts[side]};
+  screen = &seen;
+  duel::Link links[] = {{setup.conditions[0], 1}, {setup.conditions[1], 2}};
+  std::binary_semaphore turns[] = {std::binary_semaphore(1), std::binary_semaphore(0)};
+  std::thread opponent([&, other = 1 - side] {
+    using PlainEngine = duel::BasicEngine<rollback::Game>;
+    duel::Machine<PlainEngine> machine(setup.config(other), setup.scripts[other]);
+    Socket clock = {links[side], links[other], turns[other], turns[side]};
+    while (clock.next_tick()) machine.tick(clock.now, clock.incoming, clock.outgoing);
+    CHECK(machine.session.confirmed_frames() >= machine.game.state.frames);
+  });
+
+  Socket socket = {links[1 - side], links[side], turns[side], turns[1 - side]};
+  play(socket, setup.seed, static_cast<rollback::Player>(side));
+  opponent.join();
+
+  CHECK(seen.announced == duel::fight_with_no_lag(setup.scripts).back());
+  CHECK(!seen.is_void && seen.draws == ticks && seen.strays == 0);
+  return seen;
+}
+
+void the_true_winner_is_named_though_the_other_engine_has_no_fingerprints() {
+  const duel::Conditions lag = {.delay = 5};
+  CHECK(play_against_a_plain_engine({.conditions = {lag, lag}}, 0).endings_undone > 0);
+}
+
 void a_win_on_a_wrong_guess_is_never_announced() {
   for (int delay = 1; delay <= 7; delay++) {
     const auto screens = play_the_comeback({.delay = delay}, {.delay = delay});
@@ -144,5 +173,6 @@ int main() {
   a_win_on_a_wrong_guess_is_never_announced();
   an_outage_is_shown_and_waited_out();
   drift_voids_the_match_unless_the_last_blow_was_agreed();
+  the_true_winner_is_named_though_the_other_engine_has_no_fingerprints();
   std::puts("readme_test: passed");
 }
