@@ -136,6 +136,19 @@ void the_true_winner_is_named_though_the_other_engine_has_no_fingerprints() {
   CHECK(play_against_a_plain_engine({.conditions = {lag, lag}}, 0).endings_undone > 0);
 }
 
+void so_it_is_on_either_side_of_any_link() {
+  std::mt19937 random(1);
+  const auto below = [&](int limit) { return static_cast<int>(random() % limit); };
+  for (unsigned seed = 0; seed < 60; seed++) {
+    duel::Setup setup = {.seed = seed};
+    for (duel::Conditions &conditions : setup.conditions) {
+      const int outage_from = below(200);
+      conditions = {below(10), below(5), below(50), below(30), outage_from, outage_from + below(60)};
+    }
+    play_against_a_plain_engine(setup, seed % 2);
+  }
+}
+
 void a_win_on_a_wrong_guess_is_never_announced() {
   for (int delay = 1; delay <= 7; delay++) {
     const auto screens = play_the_comeback({.delay = delay}, {.delay = delay});
@@ -174,5 +187,6 @@ int main() {
   an_outage_is_shown_and_waited_out();
   drift_voids_the_match_unless_the_last_blow_was_agreed();
   the_true_winner_is_named_though_the_other_engine_has_no_fingerprints();
+  so_it_is_on_either_side_of_any_link();
   std::puts("readme_test: passed");
 }
