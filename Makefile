@@ -3,7 +3,7 @@ CFLAGS = -O2
 CXXFLAGS = -O2 -g -Wall -Wextra
 
 PROGRAMS = dist/demo dist/session_test dist/drift_test dist/duel_test dist/limits_test \
-  dist/rehearsal_test dist/pace_test
+  dist/rehearsal_test dist/pace_test dist/destroy_test
 HEADERS = $(wildcard hosts/cpp/*.hpp) dist/c/rollback.h
 LIBRARY = dist/rollback.o dist/rollback_rt.o dist/c/librollback.a
 

@@ -10,6 +10,7 @@ dist/duel_test
 dist/limits_test
 dist/rehearsal_test
 dist/pace_test
+dist/destroy_test
 dist/demo
 
 # Builds README.md's example by README.md's own command, in a folder of its own, and runs it.

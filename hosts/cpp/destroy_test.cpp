@@ -1,0 +1,130 @@
+// Destroys sessions and rehearsals in the middle of their calls. Each try has its own process.
+#include <sys/wait.h>
+#include <unistd.h>
+
+#include <csignal>
+#include <functional>
+#include <string>
+
+#include "check.hpp"
+#include "counter.hpp"
+#include "fiber.hpp"
+
+using namespace rollback;
+
+namespace {
+
+// How a process ended, and what reached the file that it had for its errors.
+struct Ending {
+  int status;
+  std::string written;
+
+  bool is_clean(const std::string &expected = "") const { return status == 0 && written == expected; }
+
+  bool is_abort(const std::string &reason) const {
+    return WIFSIGNALED(status) && WTERMSIG(status) == SIGABRT && written.find(reason) != written.npos;
+  }
+};
+
+Ending run(const std::function<void()> &program) {
+  std::FILE *const file = std::tmpfile();
+  const pid_t child = fork();
+  if (child == 0) {
+    dup2(fileno(file), STDERR_FILENO);
+    program();
+    std::exit(0);
+  }
+
+  Ending ending = {};
+  CHECK(waitpid(child, &ending.status, 0) == child);
+  std::rewind(file);
+  for (int byte; (byte = std::fgetc(file)) != EOF;) ending.written += byte;
+  std::fclose(file);
+  return ending;
+}
+
+constexpr char line[] = "a line of the replay\n";
+
+void write_a_buffered_line() { std::fputs(line, fdopen(dup(STDERR_FILENO), "w")); }
+
+struct Engine : counter::Engine<> {
+  std::function<void()> on_step = [] {};
+
+  void step(std::int64_t frame, Inputs inputs, bool is_replay) noexcept override {
+    counter::Engine<>::step(frame, inputs, is_replay);
+    on_step();
+  }
+};
+
+void play_a_new_match() {
+  counter::Pair pair;
+  pair.play_with_swaps(30);
+  CHECK(pair.one.agreed_frames() == 30 && pair.one_game.count == 90);
+}
+
+void a_step_may_exit_though_its_session_or_rehearsal_is_static() {
+  for (const bool is_rehearsal : {false, true}) {
+    const Ending ending = run([&] {
+      static Engine game;
+      static Session session({7, Player::one}, game);
+      static Rehearsal rehearsal(8, game);
+      write_a_buffered_line();
+      game.on_step = [] { std::exit(0); };
+      if (is_rehearsal) (void)rehearsal.advance({1, 2});
+      else (void)session.advance(1);
+      std::exit(2);
+    });
+    CHECK(ending.is_clean(line));
+  }
+}
+
+// Runs `main_loop` while a session's step has yielded.
+Ending run_during_a_yield(const std::function<void(std::optional<Session> &, Fiber &)> &main_loop) {
+  return run([&] {
+    Engine game;
+    std::optional<Session> session(std::in_place, Config{7, Player::one}, game);
+    Fiber fiber([&] { (void)session->advance(1); });
+    game.on_step = [&] { fiber.yield(); };
+    fiber.resume();
+    main_loop(session, fiber);
+  });
+}
+
+void a_match_may_be_left_while_its_step_has_yielded() {
+  const Ending ending = run_during_a_yield([](auto &session, Fiber &) {
+    session.reset();
+    play_a_new_match();
+  });
+  CHECK(ending.is_clean());
+}
+
+void a_step_that_returns_to_a_destroyed_session_aborts() {
+  const Ending resumed = run_during_a_yield([](auto &session, Fiber &fiber) {
+    session.reset();
+    fiber.resume();
+  });
+  CHECK(resumed.is_abort("destroyed"));
+
+  const Ending returned = run([] {
+    Engine game;
+    std::optional<Session> session(std::in_place, Config{7, Player::one}, game);
+    game.on_step = [&] { session.reset(); };
+    (void)session->advance(1);
+  });
+  CHECK(returned.is_abort("destroyed"));
+}
+
+void any_other_use_while_a_step_has_yielded_aborts() {
+  const Ending ending = run_during_a_yield([](auto &session, Fiber &) { (void)session->frame(); });
+  CHECK(ending.is_abort("the Session that was calling it"));
+}
+
+}  // namespace
+
+int main() {
+  a_step_may_exit_though_its_session_or_rehearsal_is_static();
+  a_match_may_be_left_while_its_step_has_yielded();
+  a_step_that_returns_to_a_destroyed_session_aborts();
+  any_other_use_while_a_step_has_yielded_aborts();
+  std::puts("destroy_test: passed");
+}
