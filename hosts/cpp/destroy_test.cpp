@@ -1,4 +1,5 @@
 // Destroys sessions and rehearsals in the middle of their calls. Each try has its own process.
+#include <sys/mman.h>
 #include <sys/wait.h>
 #include <unistd.h>
 
@@ -11,6 +12,16 @@
 #include "fiber.hpp"
 
 using namespace rollback;
+
+// Each object has its own pages, which are locked when it's deleted. So any later touch is a crash.
+void *operator new(std::size_t size) {
+  void *const pages = mmap(nullptr, size, PROT_READ | PROT_WRITE, MAP_PRIVATE | MAP_ANONYMOUS, -1, 0);
+  CHECK(pages != MAP_FAILED);
+  return pages;
+}
+
+void operator delete(void *pages, std::size_t size) noexcept { mprotect(pages, size, PROT_NONE); }
+void operator delete(void *pages) noexcept { operator delete(pages, 1); }
 
 namespace {
 
@@ -119,6 +130,105 @@ void any_other_use_while_a_step_has_yielded_aborts() {
   CHECK(ending.is_abort("the Session that was calling it"));
 }
 
+// What a Victim does at the end of one of its calls. It's kept here, since it may destroy the game.
+int calls_to_go;
+std::function<void()> interruption;
+
+void count_call() {
+  if (--calls_to_go == 0) interruption();
+}
+
+// What it was lent has to stay good until it returns.
+struct Victim : counter::Engine<> {
+  void save(std::vector<std::uint8_t> &snapshot) noexcept override {
+    counter::Engine<>::save(snapshot);
+    count_call();
+    CHECK(snapshot.size() == sizeof count);
+  }
+
+  void restore(std::span<const std::uint8_t> snapshot) noexcept override {
+    counter::Engine<>::restore(snapshot);
+    const std::uint32_t restored = count;
+    count_call();
+    CHECK(std::memcmp(snapshot.data(), &restored, sizeof restored) == 0);
+  }
+
+  void step(std::int64_t frame, Inputs inputs, bool is_replay) noexcept override {
+    counter::Engine<>::step(frame, inputs, is_replay);
+    count_call();
+  }
+
+  Fingerprint fingerprint() noexcept override {
+    const Fingerprint given = count;
+    count_call();
+    return given;
+  }
+};
+
+// `advance` and `settle` each save, restore, step and ask for a fingerprint.
+struct SessionScene {
+  Victim game;
+  counter::Engine<> other_game;
+  Session session{{7, Player::one, 30}, game}, other{{7, Player::two, 30}, other_game};
+
+  void play() {
+    counter::play_until(session, 10, 1);
+    counter::play_until(other, 5, 2);
+    CHECK(!session.receive(other.packet()) && session.settle() == 10);
+    counter::play_until(other, 8, 3);
+    CHECK(!session.receive(other.packet()) && session.advance(1) == Progress::advanced);
+  }
+};
+
+struct RehearsalScene {
+  Victim game;
+  Rehearsal rehearsal{2, game};
+
+  void play() {
+    for (int frame = 0; frame < 3; frame++) CHECK(!rehearsal.advance({1, 2}));
+  }
+};
+
+// The game is destroyed along with its session or rehearsal.
+template <class Scene>
+void destroying_in_any_call_is_safe() {
+  calls_to_go = 0;
+  Scene().play();
+  const int calls = -calls_to_go;
+  CHECK(calls > 20);
+
+  static std::unique_ptr<Scene> scene;
+  const auto play = [] {
+    scene = std::make_unique<Scene>();
+    scene->play();
+    std::exit(2);
+  };
+  const auto leave_during_a_yield = [&](bool is_resumed) {
+    auto fiber = std::make_unique<Fiber>(play);
+    interruption = [&] { fiber->yield(); };
+    fiber->resume();
+    scene.reset();
+    if (!is_resumed) fiber.reset();
+    play_a_new_match();
+    if (is_resumed) fiber->resume();
+  };
+
+  for (int call = 1; call <= calls; call++) {
+    calls_to_go = call;
+    interruption = [] {
+      write_a_buffered_line();
+      std::exit(0);
+    };
+    CHECK(run(play).is_clean(line));
+
+    interruption = [] { scene.reset(); };
+    CHECK(run(play).is_abort("destroyed"));
+
+    CHECK(run([&] { leave_during_a_yield(false); }).is_clean());
+    CHECK(run([&] { leave_during_a_yield(true); }).is_abort("destroyed"));
+  }
+}
+
 }  // namespace
 
 int main() {
@@ -126,5 +236,7 @@ int main() {
   a_match_may_be_left_while_its_step_has_yielded();
   a_step_that_returns_to_a_destroyed_session_aborts();
   any_other_use_while_a_step_has_yielded_aborts();
+  destroying_in_any_call_is_safe<SessionScene>();
+  destroying_in_any_call_is_safe<RehearsalScene>();
   std::puts("destroy_test: passed");
 }
