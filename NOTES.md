@@ -1,7 +1,7 @@
 # Notes
 
 ## Open questions
-None.
+- Does "whenever I do it", in rule 20, reach a thread that races with another's use of the session? It's taken not to, since rollback.hpp says to use one from one thread at a time. Another thread may destroy it once a call to the game has yielded or blocked.
 
 ## Rules that must always hold
 These are about sessions, and not rehearsals, unless they say so. Rules 1, 5, 6 and 13 to 15 are about one run of each game. They don't reach across a restart.
@@ -25,6 +25,7 @@ These are about sessions, and not rehearsals, unless they say so. Rules 1, 5, 6 
 17. **Bounded memory.** A session doesn't grow with the length of the match, and a rehearsal only grows with its depth.
 18. **Early is free.** An input that arrives before its frame is played never costs a snapshot or a rewind.
 19. **Hold-ups settle.** When the same short hold-up comes every couple of seconds, and our limits have room for it, we soon both play on every tick.
+20. **Safe to destroy.** Destroying a session or a rehearsal never corrupts memory, whenever I do it.
 
 ## Other rules
 - A player's input is 32 bits a frame, which the library only compares.

@@ -14,6 +14,7 @@ struct Callee {
   rollback::FingerprintedGame *const fingerprinted = fingerprints_of(game);
   std::vector<std::uint8_t> snapshot = {};  // Reused for each save. The library keeps a copy.
   bool is_in_call = false;
+  bool is_abandoned = false;  // Its session or rehearsal was destroyed during that call.
 };
 
 // The library calls back through plain functions, which find their game here. It's only good until
@@ -42,8 +43,23 @@ class Call {
 struct Callback {
   Callee &callee = *current;
 
-  ~Callback() { make_current(callee); }
+  ~Callback() {
+    if (callee.is_abandoned) {
+      std::fputs("rollback: a Game returned to a Session or Rehearsal that was destroyed\n", stderr);
+      std::abort();
+    }
+
+    make_current(callee);
+  }
 };
+
+// In the middle of a call the handle is half edited, and the game may hold bytes that it was lent. So
+// then nothing is freed, which also lets the call find out what happened, should it ever return.
+template <class Inner, class Handle>
+void destroy(std::unique_ptr<Inner> &inner, void (*drop)(Handle *)) {
+  if (inner->callee.is_in_call) inner.release()->callee.is_abandoned = true;
+  else drop(&inner->handle);
+}
 
 }  // namespace
 
@@ -118,7 +134,7 @@ Session::Session(Config config, Game &game) : inner_(new Inner{{game}}) {
   rollback_Session_new(&plain, &inner().handle);
 }
 
-Session::~Session() { rollback_drop_Session(&inner().handle); }
+Session::~Session() { destroy(inner_, rollback_drop_Session); }
 
 std::optional<BadPacket> Session::receive(std::span<const std::uint8_t> packet) {
   const auto result = rollback_Session_receive(&inner().handle, {packet.data(), packet.size()});
@@ -198,7 +214,7 @@ Rehearsal::Rehearsal(int depth, Game &game) : inner_(new Inner{{game}}) {
   rollback_Rehearsal_new(depth, &inner().handle);
 }
 
-Rehearsal::~Rehearsal() { rollback_drop_Rehearsal(&inner().handle); }
+Rehearsal::~Rehearsal() { destroy(inner_, rollback_drop_Rehearsal); }
 
 std::optional<Mismatch> Rehearsal::advance(Inputs inputs) {
   auto &[callee, handle] = inner();

@@ -56,8 +56,12 @@ inline constexpr std::size_t max_packet_size = 1200;
 class FingerprintedGame;
 
 // Your engine. Its state must depend only on the inputs that it has been stepped with, in the same
-// way on both machines. These methods mustn't call the Session or Rehearsal that's calling them.
-// They may yield their fiber, and be resumed on any thread.
+// way on both machines. These methods may yield their fiber, and be resumed on any thread.
+//
+// While a Session or Rehearsal is calling one of them, any use of it aborts, whether by the Game or
+// from outside a call that has yielded. But it may be destroyed, so long as that call never returns,
+// as when the game exits or its fiber is never resumed. Its memory isn't given back then. If the call
+// does return, the program aborts with a message.
 class Game {
  public:
   virtual ~Game() = default;
@@ -108,7 +112,7 @@ class Session {
   // The game has to be at frame 0, and to outlive the session. Throws std::invalid_argument if
   // `player`, `max_rollback` or `input_delay` is out of range.
   Session(Config config, Game &game);
-  ~Session();
+  ~Session();  // During a call to the game, only if that call never returns. See Game.
   Session(const Session &) = delete;
   Session &operator=(const Session &) = delete;
 
@@ -164,7 +168,7 @@ class Rehearsal {
   // The game has to be at frame 0, and to outlive the rehearsal. Throws std::invalid_argument unless
   // `depth` is from 1 to 120, and the game is a FingerprintedGame.
   Rehearsal(int depth, Game &game);
-  ~Rehearsal();
+  ~Rehearsal();  // During a call to the game, only if that call never returns. See Game.
   Rehearsal(const Rehearsal &) = delete;
   Rehearsal &operator=(const Rehearsal &) = delete;
 

@@ -242,7 +242,6 @@ void a_game_that_calls_its_own_session_aborts() {
   CHECK(aborts_in_a_step([](Session &own) { (void)own.drift(); }));
   CHECK(aborts_in_a_step([](Session &own) { (void)own.delivered_checkpoint(); }));
   CHECK(aborts_in_a_step([](Session &own) { (void)own.peer_lacks_fingerprints(); }));
-  CHECK(aborts_in_a_step([](Session &own) { own.~Session(); }));
 }
 
 void a_game_that_calls_its_own_rehearsal_aborts() {
