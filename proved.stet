@@ -155,7 +155,7 @@ pub fn Match.send(edit self) { @here.send() }
 pub fn Match.deliver(edit self, which: Size) {
   require which < @there.sent.size
 
-  // A real packet is never refused, however late it is.
+  // **No false alarm.** A real packet is never refused, however late it is.
   claim succeeds
 
   // **No lost presses.** It brings the empty frames and every input that was given before it was
@@ -250,8 +250,8 @@ pub fn Match.resume_late(edit self, which: Size, buttons: Buttons) {
   @advance(buttons)
 }
 
-// **Early is free.** A frame whose input has arrived is played with no snapshot. It's confirmed at
-// once, and so is never rewound to.
+// **No needless rewind.** A frame whose input has arrived is played with no snapshot. It's
+// confirmed at once, and so is never rewound to.
 pub fn play_on_an_early_input(edit session: Session, buttons: Buttons) {
   require session.frame() < session.timeline.remote.size
   claim Engine.save.calls.size == 0
@@ -268,7 +268,7 @@ pub fn hear_another_match(edit session: Session, stranger: Session) {
   session.receive(stranger.packet())
 }
 
-// **Damage is only loss.** Whatever a session sends, it's refused if any one byte is changed.
+// **Strays are harmless.** Whatever a session sends, it's refused if any one byte is changed.
 pub fn hear_damaged(edit session: Session, sender: Session, at: Size, byte: u8) {
   require at < sender.packet().size and sender.packet()[at] != byte
   claim fails :malformed and identical(session, old session)

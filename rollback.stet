@@ -262,7 +262,8 @@ export fn Session.packet(self) -> List<u8> {
   claim terminates
   claim never panics
 
-  // The prover knows of no limit on an encoding's size, so `outgoing` only proves the counts.
+  // **One datagram.** The prover knows of no limit on an encoding's size, so `outgoing` only proves
+  // the counts.
   tested claim result.size <= max_packet_size
 
   @outgoing().encode()
