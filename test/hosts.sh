@@ -14,10 +14,11 @@ dist/destroy_test
 dist/demo
 
 # Builds README.md's example by README.md's own command, in a folder of its own, and runs it.
+# README.md says that a game needs no exceptions, so this one has none.
 work=$(mktemp -d)
 trap 'rm -r "$work"' EXIT
 ln -s "$PWD/hosts" "$PWD/dist" "$work"
 cp hosts/cpp/readme_test.cpp "$work/game.cpp"
 sed -n '/^```cpp$/,/^```$/p' README.md | grep -v '^```' > "$work/readme_example.hpp"
 link=$(grep '^    c++ ' README.md)
-(cd "$work" && sh -c "$link -Wall -Wextra -Werror" && ./a.out)
+(cd "$work" && sh -c "$link -Wall -Wextra -Werror -fno-exceptions" && ./a.out)

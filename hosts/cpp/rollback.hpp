@@ -1,4 +1,5 @@
-// Rollback for two-player games: the C++20 interface. Compile rollback.cpp with your game.
+// Rollback for two-player games: the C++20 interface. Compile rollback.cpp with your game. That file
+// needs exceptions, though the game doesn't.
 #pragma once
 
 #include <cstdint>
