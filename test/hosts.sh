@@ -3,14 +3,7 @@
 set -e
 
 stet build --lib c rollback.stet -o dist/c
-make --silent --jobs 4
-dist/session_test
-dist/drift_test
-dist/duel_test
-dist/limits_test
-dist/rehearsal_test
-dist/pace_test
-dist/destroy_test
+make --silent --jobs 4 all check
 dist/demo
 
 # Builds README.md's example by README.md's own command, in a folder of its own, and runs it.
@@ -18,7 +11,8 @@ dist/demo
 work=$(mktemp -d)
 trap 'rm -r "$work"' EXIT
 ln -s "$PWD/hosts" "$PWD/dist" "$work"
-cp hosts/cpp/readme_test.cpp "$work/game.cpp"
+cp demo/*.hpp test/cpp/*.hpp "$work"
+cp test/cpp/readme_test.cpp "$work/game.cpp"
 sed -n '/^```cpp$/,/^```$/p' README.md | grep -v '^```' > "$work/readme_example.hpp"
 link=$(grep '^    c++ ' README.md)
 (cd "$work" && sh -c "$link -Wall -Wextra -Werror -fno-exceptions" && ./a.out)
