@@ -1,15 +1,13 @@
 // Destroys sessions and rehearsals in the middle of their calls. Each try has its own process.
 #include <sys/mman.h>
-#include <sys/wait.h>
 #include <unistd.h>
 
-#include <csignal>
 #include <functional>
-#include <string>
 
 #include "check.hpp"
 #include "counter.hpp"
 #include "fiber.hpp"
+#include "fork.hpp"
 
 using namespace rollback;
 
@@ -24,35 +22,6 @@ void operator delete(void *pages, std::size_t size) noexcept { mprotect(pages, s
 void operator delete(void *pages) noexcept { operator delete(pages, 1); }
 
 namespace {
-
-// How a process ended, and what reached the file that it had for its errors.
-struct Ending {
-  int status;
-  std::string written;
-
-  bool is_clean(const std::string &expected = "") const { return status == 0 && written == expected; }
-
-  bool is_abort(const std::string &reason) const {
-    return WIFSIGNALED(status) && WTERMSIG(status) == SIGABRT && written.find(reason) != written.npos;
-  }
-};
-
-Ending run(const std::function<void()> &program) {
-  std::FILE *const file = std::tmpfile();
-  const pid_t child = fork();
-  if (child == 0) {
-    dup2(fileno(file), STDERR_FILENO);
-    program();
-    std::exit(0);
-  }
-
-  Ending ending = {};
-  CHECK(waitpid(child, &ending.status, 0) == child);
-  std::rewind(file);
-  for (int byte; (byte = std::fgetc(file)) != EOF;) ending.written += byte;
-  std::fclose(file);
-  return ending;
-}
 
 constexpr char line[] = "a line of the replay\n";
 
@@ -75,7 +44,7 @@ void play_a_new_match() {
 
 void a_step_may_exit_though_its_session_or_rehearsal_is_static() {
   for (const bool is_rehearsal : {false, true}) {
-    const Ending ending = run([&] {
+    const Ending ending = run_in_a_fork([&] {
       static Engine game;
       static Session session({7, Player::one}, game);
       static Rehearsal rehearsal(8, game);
@@ -91,7 +60,7 @@ void a_step_may_exit_though_its_session_or_rehearsal_is_static() {
 
 // Runs `main_loop` while a session's step has yielded.
 Ending run_during_a_yield(const std::function<void(std::optional<Session> &, Fiber &)> &main_loop) {
-  return run([&] {
+  return run_in_a_fork([&] {
     Engine game;
     std::optional<Session> session(std::in_place, Config{7, Player::one}, game);
     Fiber fiber([&] { (void)session->advance(1); });
@@ -116,7 +85,7 @@ void a_step_that_returns_to_a_destroyed_session_aborts() {
   });
   CHECK(resumed.is_abort("destroyed"));
 
-  const Ending returned = run([] {
+  const Ending returned = run_in_a_fork([] {
     Engine game;
     std::optional<Session> session(std::in_place, Config{7, Player::one}, game);
     game.on_step = [&] { session.reset(); };
@@ -219,13 +188,13 @@ void destroying_in_any_call_is_safe() {
       write_a_buffered_line();
       std::exit(0);
     };
-    CHECK(run(play).is_clean(line));
+    CHECK(run_in_a_fork(play).is_clean(line));
 
     interruption = [] { scene.reset(); };
-    CHECK(run(play).is_abort("destroyed"));
+    CHECK(run_in_a_fork(play).is_abort("destroyed"));
 
-    CHECK(run([&] { leave_during_a_yield(false); }).is_clean());
-    CHECK(run([&] { leave_during_a_yield(true); }).is_abort("destroyed"));
+    CHECK(run_in_a_fork([&] { leave_during_a_yield(false); }).is_clean());
+    CHECK(run_in_a_fork([&] { leave_during_a_yield(true); }).is_abort("destroyed"));
   }
 }
 

@@ -1,9 +1,5 @@
 // Tests what only the C++ side can show: how bytes, callbacks and errors cross the boundary.
-#include <sys/wait.h>
-#include <unistd.h>
-
 #include <climits>
-#include <csignal>
 #include <deque>
 #include <functional>
 #include <random>
@@ -13,6 +9,7 @@
 
 #include "check.hpp"
 #include "fiber.hpp"
+#include "fork.hpp"
 #include "rollback.hpp"
 
 using namespace rollback;
@@ -110,21 +107,12 @@ void a_silent_peer_means_waiting() {
 }
 
 // Makes a packet in a copy of this process, so that this one's sessions are left as they were.
-Bytes made_in_a_fork(const std::function<Bytes()> &make) {
-  int ends[2];
-  CHECK(pipe(ends) == 0);
-  const pid_t child = fork();
-  if (child == 0) {
-    const Bytes packet = make();
-    _exit(write(ends[1], packet.data(), packet.size()) != std::ssize(packet));
-  }
-
-  int status = 0;
-  CHECK(waitpid(child, &status, 0) == child && status == 0);
-  Bytes packet(max_packet_size);
-  packet.resize(read(ends[0], packet.data(), packet.size()));
-  for (const int end : ends) close(end);
-  return packet;
+Bytes packet_from_a_fork(const std::function<Bytes()> &make) {
+  const Ending ending = run_in_a_fork([&] {
+    for (const std::uint8_t byte : make()) std::fputc(byte, stderr);
+  });
+  CHECK(ending.status == 0);
+  return {ending.written.begin(), ending.written.end()};
 }
 
 void strays_are_refused() {
@@ -139,7 +127,7 @@ void strays_are_refused() {
   CHECK(restarted.ann.receive(pair.bo.packet()) == BadPacket::restarted);
   CHECK(pair.ann.receive(restarted.bo.packet()) == BadPacket::restarted);
 
-  const Bytes from_the_future = made_in_a_fork([&] {
+  const Bytes from_the_future = packet_from_a_fork([&] {
     pair.play(1, 2);
     pair.trade();
     return pair.bo.packet();
@@ -151,8 +139,8 @@ void strays_are_refused() {
 void a_restart_in_another_process_is_noticed() {
   Pair pair;
   const auto new_run = [] { return Pair().bo.packet(); };
-  CHECK(!pair.ann.receive(made_in_a_fork(new_run)));
-  CHECK(pair.ann.receive(made_in_a_fork(new_run)) == BadPacket::restarted);
+  CHECK(!pair.ann.receive(packet_from_a_fork(new_run)));
+  CHECK(pair.ann.receive(packet_from_a_fork(new_run)) == BadPacket::restarted);
   CHECK(pair.ann.receive(new_run()) == BadPacket::restarted);
 }
 
@@ -208,53 +196,55 @@ void a_game_may_drive_another_session() {
   CHECK(inner.ann_game.played == (Bytes{8, 0, 8, 0, 8, 0}));
 }
 
-// Whether the process aborts if a game makes this call on its own session, in the middle of a step.
-bool aborts_in_a_step(const std::function<void(Session &)> &call) {
-  const pid_t child = fork();
-  if (child == 0) {
-    close(STDERR_FILENO);
-    Pair pair;
-    bool is_called = false;
-    pair.ann_game.on_step = [&] {
-      if (std::exchange(is_called, true)) return;  // Or a nested `advance` would never end.
-      call(pair.ann);
-      _exit(0);
-    };
-    pair.play(1, 2);
-    _exit(0);
-  }
-
-  int status = 0;
-  CHECK(waitpid(child, &status, 0) == child);
-  return WIFSIGNALED(status) && WTERMSIG(status) == SIGABRT;
-}
-
 void a_game_that_calls_its_own_session_aborts() {
-  CHECK(!aborts_in_a_step([](Session &) {}));
-  CHECK(aborts_in_a_step([](Session &own) { own.receive({}); }));
-  CHECK(aborts_in_a_step([](Session &own) { (void)own.advance(0); }));
-  CHECK(aborts_in_a_step([](Session &own) { own.settle(); }));
-  CHECK(aborts_in_a_step([](Session &own) { (void)own.packet(); }));
-  CHECK(aborts_in_a_step([](Session &own) { (void)own.frame(); }));
-  CHECK(aborts_in_a_step([](Session &own) { (void)own.confirmed_frames(); }));
-  CHECK(aborts_in_a_step([](Session &own) { (void)own.delivered_frames(); }));
-  CHECK(aborts_in_a_step([](Session &own) { (void)own.agreed_frames(); }));
-  CHECK(aborts_in_a_step([](Session &own) { (void)own.drift(); }));
-  CHECK(aborts_in_a_step([](Session &own) { (void)own.delivered_checkpoint(); }));
-  CHECK(aborts_in_a_step([](Session &own) { (void)own.peer_lacks_fingerprints(); }));
+  const auto call_in_a_step = [](void (*call)(Session &own)) {
+    return run_in_a_fork([&] {
+      Pair pair;
+      bool is_called = false;
+      pair.ann_game.on_step = [&] {
+        if (std::exchange(is_called, true)) return;  // Or a nested `advance` would never end.
+        call(pair.ann);
+        std::exit(0);
+      };
+      pair.play(1, 2);
+    });
+  };
+
+  void (*const calls[])(Session &) = {
+      [](Session &own) { own.receive({}); },
+      [](Session &own) { (void)own.advance(0); },
+      [](Session &own) { own.settle(); },
+      [](Session &own) { (void)own.packet(); },
+      [](Session &own) { (void)own.frame(); },
+      [](Session &own) { (void)own.confirmed_frames(); },
+      [](Session &own) { (void)own.delivered_frames(); },
+      [](Session &own) { (void)own.agreed_frames(); },
+      [](Session &own) { (void)own.drift(); },
+      [](Session &own) { (void)own.delivered_checkpoint(); },
+      [](Session &own) { (void)own.peer_lacks_fingerprints(); },
+  };
+  CHECK(call_in_a_step([](Session &) {}).is_clean());
+  for (const auto call : calls) {
+    CHECK(call_in_a_step(call).is_abort("rollback: a Game called the Session that was calling it\n"));
+  }
 }
 
 void a_game_that_calls_its_own_rehearsal_aborts() {
-  const auto rehearse = [](bool calls_back) {
-    Tape game;
-    Rehearsal rehearsal(3, game);
-    game.on_fingerprint = [&] {
-      if (std::exchange(calls_back, false)) (void)rehearsal.advance({1, 2});
-    };
-    CHECK(!rehearsal.advance({1, 2}));
+  const auto rehearse_in_a_step = [](bool calls_back) {
+    return run_in_a_fork([&] {
+      Tape game;
+      Rehearsal rehearsal(3, game);
+      game.on_fingerprint = [&] {
+        if (std::exchange(calls_back, false)) (void)rehearsal.advance({1, 2});
+      };
+
+      Pair pair;
+      pair.ann_game.on_step = [&] { CHECK(!rehearsal.advance({1, 2})); };
+      pair.play(1, 2);
+    });
   };
-  CHECK(!aborts_in_a_step([&](Session &) { rehearse(false); }));
-  CHECK(aborts_in_a_step([&](Session &) { rehearse(true); }));
+  CHECK(rehearse_in_a_step(false).is_clean());
+  CHECK(rehearse_in_a_step(true).is_abort("the Rehearsal that was calling it"));
 }
 
 void matches_on_different_threads_keep_apart() {
