@@ -6,6 +6,7 @@
 
 #include "check.hpp"
 #include "rollback.hpp"
+#include "spy.hpp"
 
 namespace counter {
 
@@ -14,8 +15,6 @@ template <class Base = rollback::FingerprintedGame>
 struct Engine : Base {
   std::uint32_t count = 0;
   std::map<std::int64_t, int> slips;  // What it adds by mistake whenever it steps these frames.
-  int times_asked = 0;
-  rollback::Fingerprint last_given = 0;
 
   void save(std::vector<std::uint8_t> &snapshot) noexcept override {
     snapshot.resize(sizeof count);
@@ -31,10 +30,7 @@ struct Engine : Base {
     if (slips.contains(frame)) count += slips.at(frame);
   }
 
-  rollback::Fingerprint fingerprint() noexcept {
-    times_asked++;
-    return last_given = count;
-  }
+  rollback::Fingerprint fingerprint() noexcept { return count; }
 };
 
 inline void play_until(rollback::Session &session, std::int64_t frame, rollback::Buttons buttons) {
@@ -46,8 +42,8 @@ inline void play_until(rollback::Session &session, std::int64_t frame, rollback:
 template <class Second = Engine<>>
 struct Pair {
   int max_rollback = 30;
-  Engine<> one_game = {};
-  Second two_game = {};
+  Spy<Engine<>> one_game = {};
+  Spy<Second> two_game = {};
   rollback::Session one{{7, rollback::Player::one, max_rollback}, one_game};
   rollback::Session two{{7, rollback::Player::two, max_rollback}, two_game};
 

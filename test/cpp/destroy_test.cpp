@@ -2,12 +2,14 @@
 #include <sys/mman.h>
 #include <unistd.h>
 
+#include <algorithm>
 #include <functional>
 
 #include "check.hpp"
 #include "counter.hpp"
 #include "fiber.hpp"
 #include "fork.hpp"
+#include "spy.hpp"
 
 using namespace rollback;
 
@@ -27,15 +29,6 @@ constexpr char line[] = "a line of the replay\n";
 
 void write_a_buffered_line() { std::fputs(line, fdopen(dup(STDERR_FILENO), "w")); }
 
-struct Engine : counter::Engine<> {
-  std::function<void()> on_step = [] {};
-
-  void step(std::int64_t frame, Inputs inputs, bool is_replay) noexcept override {
-    counter::Engine<>::step(frame, inputs, is_replay);
-    on_step();
-  }
-};
-
 void play_a_new_match() {
   counter::Pair pair;
   pair.play_with_swaps(30);
@@ -45,11 +38,11 @@ void play_a_new_match() {
 void a_step_may_exit_though_its_session_or_rehearsal_is_static() {
   for (const bool is_rehearsal : {false, true}) {
     const Ending ending = run_in_a_fork([&] {
-      static Engine game;
+      static Spy<counter::Engine<>> game;
       static Session session({7, Player::one}, game);
       static Rehearsal rehearsal(8, game);
       write_a_buffered_line();
-      game.on_step = [] { std::exit(0); };
+      game.on(Call::step, [] { std::exit(0); });
       if (is_rehearsal) (void)rehearsal.advance({1, 2});
       else (void)session.advance(1);
       std::exit(2);
@@ -61,10 +54,10 @@ void a_step_may_exit_though_its_session_or_rehearsal_is_static() {
 // Runs `main_loop` while a session's step has yielded.
 Ending run_during_a_yield(const std::function<void(std::optional<Session> &, Fiber &)> &main_loop) {
   return run_in_a_fork([&] {
-    Engine game;
+    Spy<counter::Engine<>> game;
     std::optional<Session> session(std::in_place, Config{7, Player::one}, game);
     Fiber fiber([&] { (void)session->advance(1); });
-    game.on_step = [&] { fiber.yield(); };
+    game.on(Call::step, [&] { fiber.yield(); });
     fiber.resume();
     main_loop(session, fiber);
   });
@@ -86,9 +79,9 @@ void a_step_that_returns_to_a_destroyed_session_aborts() {
   CHECK(resumed.is_abort("destroyed"));
 
   const Ending returned = run_in_a_fork([] {
-    Engine game;
+    Spy<counter::Engine<>> game;
     std::optional<Session> session(std::in_place, Config{7, Player::one}, game);
-    game.on_step = [&] { session.reset(); };
+    game.on(Call::step, [&] { session.reset(); });
     (void)session->advance(1);
   });
   CHECK(returned.is_abort("destroyed"));
@@ -99,44 +92,20 @@ void any_other_use_while_a_step_has_yielded_aborts() {
   CHECK(ending.is_abort("the Session that was calling it"));
 }
 
-// What a Victim does at the end of one of its calls. It's kept here, since it may destroy the game.
+// What a game does at the end of one of its calls. It's kept here, since it may destroy the game.
 int calls_to_go;
 std::function<void()> interruption;
 
-void count_call() {
+// What the game was lent has to stay good until it returns.
+void count_down_to_the_interruption(const Call &call) {
+  const std::vector lent(call.snapshot.begin(), call.snapshot.end());
   if (--calls_to_go == 0) interruption();
+  CHECK(std::ranges::equal(call.snapshot, lent));
 }
-
-// What it was lent has to stay good until it returns.
-struct Victim : counter::Engine<> {
-  void save(std::vector<std::uint8_t> &snapshot) noexcept override {
-    counter::Engine<>::save(snapshot);
-    count_call();
-    CHECK(snapshot.size() == sizeof count);
-  }
-
-  void restore(std::span<const std::uint8_t> snapshot) noexcept override {
-    counter::Engine<>::restore(snapshot);
-    const std::uint32_t restored = count;
-    count_call();
-    CHECK(std::memcmp(snapshot.data(), &restored, sizeof restored) == 0);
-  }
-
-  void step(std::int64_t frame, Inputs inputs, bool is_replay) noexcept override {
-    counter::Engine<>::step(frame, inputs, is_replay);
-    count_call();
-  }
-
-  Fingerprint fingerprint() noexcept override {
-    const Fingerprint given = count;
-    count_call();
-    return given;
-  }
-};
 
 // `advance` and `settle` each save, restore, step and ask for a fingerprint.
 struct SessionScene {
-  Victim game;
+  Spy<counter::Engine<>> game;
   counter::Engine<> other_game;
   Session session{{7, Player::one, 30}, game}, other{{7, Player::two, 30}, other_game};
 
@@ -150,7 +119,7 @@ struct SessionScene {
 };
 
 struct RehearsalScene {
-  Victim game;
+  Spy<counter::Engine<>> game;
   Rehearsal rehearsal{2, game};
 
   void play() {
@@ -161,14 +130,15 @@ struct RehearsalScene {
 // The game is destroyed along with its session or rehearsal.
 template <class Scene>
 void destroying_in_any_call_is_safe() {
-  calls_to_go = 0;
-  Scene().play();
-  const int calls = -calls_to_go;
+  Scene whole;
+  whole.play();
+  const int calls = whole.game.calls();
   CHECK(calls > 20);
 
   static std::unique_ptr<Scene> scene;
   const auto play = [] {
     scene = std::make_unique<Scene>();
+    scene->game.on_call = count_down_to_the_interruption;
     scene->play();
     std::exit(2);
   };

@@ -13,13 +13,13 @@ namespace {
 void a_checkpoint_is_confirmed_then_agreed_then_known_to_be_delivered() {
   Pair pair;
   pair.play(10);
-  CHECK(pair.one_game.times_asked == 1 && pair.one_game.last_given == 10);
-  CHECK(pair.two_game.times_asked == 1 && pair.two_game.last_given == 20);
+  CHECK(pair.one_game.fingerprints == 1 && pair.one_game.last_fingerprint == 10);
+  CHECK(pair.two_game.fingerprints == 1 && pair.two_game.last_fingerprint == 20);
 
   for (int swaps = 1; swaps <= 3; swaps++) {
     pair.swap();
     for (const auto *game : {&pair.one_game, &pair.two_game}) {
-      CHECK(game->times_asked == 2 && game->last_given == 30);
+      CHECK(game->fingerprints == 2 && game->last_fingerprint == 30);
     }
 
     for (const Session *session : {&pair.one, &pair.two}) {
@@ -87,7 +87,7 @@ void one_swap_shows_that_the_other_game_offers_none() {
 
   // Having a method of that name isn't an offer.
   pair.play_with_swaps(100);
-  CHECK(pair.one_game.times_asked == 10 && pair.two_game.times_asked == 0);
+  CHECK(pair.one_game.fingerprints == 10 && pair.two_game.fingerprints == 0);
 }
 
 // Writes down each save, restore and step.

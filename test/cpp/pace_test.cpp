@@ -9,6 +9,7 @@
 
 #include "check.hpp"
 #include "counter.hpp"
+#include "spy.hpp"
 
 using namespace rollback;
 
@@ -30,18 +31,9 @@ struct Setup {
   int slow_every = 0;  // A slower clock misses one tick in this many.
 };
 
-struct Engine : counter::Engine<> {
-  int rewinds = 0;
-
-  void restore(std::span<const std::uint8_t> snapshot) noexcept override {
-    counter::Engine<>::restore(snapshot);
-    rewinds++;
-  }
-};
-
 struct Side {
   Setup setup;
-  Engine game;
+  Spy<counter::Engine<>> game;
   Session session;
   std::multimap<int, std::vector<std::uint8_t>> inbox;  // By time of arrival.
   int easings = 0, stalls = 0;
@@ -207,9 +199,9 @@ void each_advised_delay_spares_both_players_however_late_one_starts() {
     for (int first_tick = 0; first_tick <= 60; first_tick++) {
       Match match({steady(lag), 8, delay}, {steady(lag), 8, delay, first_tick});
       match.play_until(1800);
-      for (Side &side : match.sides) side.game.rewinds = 0;
+      for (Side &side : match.sides) side.game.restores = 0;
       CHECK(match.waits_between(1800, 2400) == 0);
-      for (const Side &side : match.sides) CHECK(side.game.rewinds == 0);
+      for (const Side &side : match.sides) CHECK(side.game.restores == 0);
     }
   }
 }

@@ -6,32 +6,29 @@
 #include "check.hpp"
 #include "counter.hpp"
 #include "duel.hpp"
+#include "spy.hpp"
 
 using namespace rollback;
 
 namespace {
 
-// Writes down the frames that it steps, with an r for a replay.
-struct Narrator : counter::Engine<> {
-  std::string steps;
-
-  void step(std::int64_t frame, Inputs inputs, bool is_replay) noexcept override {
-    CHECK(inputs.one == 1 && inputs.two == 2);
-    Engine::step(frame, inputs, is_replay);
-    steps += is_replay ? " r" : " ";
-    steps += std::to_string(frame);
-  }
-};
-
 void each_call_plays_a_frame_and_replays_the_latest() {
-  Narrator game;
+  Spy<counter::Engine<>> game;
+  std::string steps;  // Their frames, with an r for a replay.
+  game.on_call = [&](const Call &call) {
+    if (call.kind != Call::step) return;
+    CHECK(call.inputs.one == 1 && call.inputs.two == 2);
+    steps += call.is_replay ? " r" : " ";
+    steps += std::to_string(call.frame);
+  };
+
   Rehearsal rehearsal(3, game);
   for (int call = 0; call < 5; call++) {
     CHECK(!rehearsal.advance({1, 2}));
-    game.steps += ";";
+    steps += ";";
   }
 
-  CHECK(game.steps == " 0 r0; 1 r0 r1; 2 r0 r1 r2; 3 r1 r2 r3; 4 r2 r3 r4;");
+  CHECK(steps == " 0 r0; 1 r0 r1; 2 r0 r1 r2; 3 r1 r2 r3; 4 r2 r3 r4;");
   CHECK(game.count == 15);
 }
 
@@ -51,20 +48,8 @@ void the_duel_rehearses_to_its_end() {
 // Its snapshot leaves out the bonus.
 struct BonusCounter : counter::Engine<> {
   std::uint32_t bonus = 0;
-  int calls = 0;
-
-  void save(std::vector<std::uint8_t> &snapshot) noexcept override {
-    calls++;
-    Engine::save(snapshot);
-  }
-
-  void restore(std::span<const std::uint8_t> snapshot) noexcept override {
-    calls++;
-    Engine::restore(snapshot);
-  }
 
   void step(std::int64_t frame, Inputs inputs, bool is_replay) noexcept override {
-    calls++;
     Engine::step(frame, inputs, is_replay);
     count += bonus;
     if (frame == 5) bonus = 1;
@@ -72,13 +57,13 @@ struct BonusCounter : counter::Engine<> {
 };
 
 void check_the_bonus_is_found(int depth, Mismatch expected) {
-  BonusCounter game;
+  Spy<BonusCounter> game;
   Rehearsal rehearsal(depth, game);
   for (int call = 0; call < 5; call++) CHECK(!rehearsal.advance({1, 2}));
   CHECK(rehearsal.advance({1, 2}) == expected && game.count == expected.replayed);
 
-  game.calls = game.times_asked = 0;
-  CHECK(rehearsal.advance({1, 2}) == expected && game.calls == 0 && game.times_asked == 0);
+  const int calls = game.calls();
+  CHECK(rehearsal.advance({1, 2}) == expected && game.calls() == calls);
 }
 
 void a_field_that_the_snapshot_leaves_out_is_found() {

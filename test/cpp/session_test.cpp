@@ -11,6 +11,7 @@
 #include "fiber.hpp"
 #include "fork.hpp"
 #include "rollback.hpp"
+#include "spy.hpp"
 
 using namespace rollback;
 using Bytes = std::vector<std::uint8_t>;
@@ -20,36 +21,24 @@ namespace {
 // A game whose state is every input that it has played. So its first snapshot is empty.
 struct Tape : FingerprintedGame {
   Bytes played;
-  int restores = 0;
-  std::function<void()> on_save = [] {}, on_restore = [] {}, on_step = [] {}, on_fingerprint = [] {};
 
-  void save(Bytes &snapshot) noexcept override {
-    CHECK(snapshot.empty());
-    snapshot = played;
-    on_save();
-  }
+  void save(Bytes &snapshot) noexcept override { snapshot = played; }
 
   void restore(std::span<const std::uint8_t> snapshot) noexcept override {
     played.assign(snapshot.begin(), snapshot.end());
-    restores++;
-    on_restore();
   }
 
   void step(std::int64_t frame, Inputs inputs, bool) noexcept override {
     CHECK(frame * 2 == std::ssize(played));
     played.push_back(inputs.one);
     played.push_back(inputs.two);
-    on_step();
   }
 
-  Fingerprint fingerprint() noexcept override {
-    on_fingerprint();
-    return played.size();
-  }
+  Fingerprint fingerprint() noexcept override { return played.size(); }
 };
 
 struct Pair {
-  Tape ann_game, bo_game;
+  Spy<Tape> ann_game, bo_game;
   Session ann{{.match_id = 7, .player = Player::one}, ann_game};
   Session bo{{.match_id = 7, .player = Player::two}, bo_game};
 
@@ -74,7 +63,7 @@ void each_snapshot_comes_back_as_it_was_saved() {
 void a_game_is_asked_for_a_fingerprint_at_each_checkpoint() {
   Pair pair;
   std::vector<std::size_t> asked_at;
-  pair.ann_game.on_fingerprint = [&] { asked_at.push_back(pair.ann_game.played.size() / 2); };
+  pair.ann_game.on(Call::fingerprint, [&] { asked_at.push_back(pair.ann_game.played.size() / 2); });
   for (int frame = 0; frame < 25; frame++) {
     pair.play(1, frame < 19 ? 0 : 5);
     pair.trade();
@@ -83,7 +72,7 @@ void a_game_is_asked_for_a_fingerprint_at_each_checkpoint() {
 }
 
 void buttons_count_after_the_input_delay() {
-  Tape ann_game, bo_game;
+  Spy<Tape> ann_game, bo_game;
   Session ann({.match_id = 7, .player = Player::one, .input_delay = 2}, ann_game);
   Session bo({.match_id = 7, .player = Player::two}, bo_game);
   for (Buttons buttons = 1; buttons <= 5; buttons++) {
@@ -190,7 +179,7 @@ void a_game_may_drive_another_session() {
   Pair outer, inner;
   for (int frame = 0; frame < 3; frame++) outer.play(1, 2);
   outer.trade();
-  outer.ann_game.on_step = [&] { inner.play(8, 9); };
+  outer.ann_game.on(Call::step, [&] { inner.play(8, 9); });
   CHECK(outer.ann.settle() == 3);
   CHECK(outer.ann_game.played == (Bytes{1, 2, 1, 2, 1, 2}));
   CHECK(inner.ann_game.played == (Bytes{8, 0, 8, 0, 8, 0}));
@@ -201,11 +190,11 @@ void a_game_that_calls_its_own_session_aborts() {
     return run_in_a_fork([&] {
       Pair pair;
       bool is_called = false;
-      pair.ann_game.on_step = [&] {
+      pair.ann_game.on(Call::step, [&] {
         if (std::exchange(is_called, true)) return;  // Or a nested `advance` would never end.
         call(pair.ann);
         std::exit(0);
-      };
+      });
       pair.play(1, 2);
     });
   };
@@ -232,14 +221,14 @@ void a_game_that_calls_its_own_session_aborts() {
 void a_game_that_calls_its_own_rehearsal_aborts() {
   const auto rehearse_in_a_step = [](bool calls_back) {
     return run_in_a_fork([&] {
-      Tape game;
+      Spy<Tape> game;
       Rehearsal rehearsal(3, game);
-      game.on_fingerprint = [&] {
+      game.on(Call::fingerprint, [&] {
         if (std::exchange(calls_back, false)) (void)rehearsal.advance({1, 2});
-      };
+      });
 
       Pair pair;
-      pair.ann_game.on_step = [&] { CHECK(!rehearsal.advance({1, 2})); };
+      pair.ann_game.on(Call::step, [&] { CHECK(!rehearsal.advance({1, 2})); });
       pair.play(1, 2);
     });
   };
@@ -278,8 +267,8 @@ void a_step_may_yield_to_another_match() {
 
   // Both are in the middle of a replay at once.
   Fiber one([&] { first.ann.settle(); }), other([&] { second.ann.settle(); });
-  first.ann_game.on_step = [&] { one.yield(); };
-  second.ann_game.on_step = [&] { other.yield(); };
+  first.ann_game.on(Call::step, [&] { one.yield(); });
+  second.ann_game.on(Call::step, [&] { other.yield(); });
   while (!one.is_done()) {
     one.resume();
     other.resume();
@@ -297,11 +286,9 @@ struct Job {
   Fiber fiber{[this] { run(); }};
 
   explicit Job(unsigned seed) : random(seed) {
-    for (Tape *game : {&pair.ann_game, &pair.bo_game}) {
-      game->on_save = game->on_restore = game->on_step = game->on_fingerprint = [this] {
-        if (random() % 2) fiber.yield();
-      };
-    }
+    pair.ann_game.on_call = pair.bo_game.on_call = [this](const Call &) {
+      if (random() % 2) fiber.yield();
+    };
   }
 
   void run() {
