@@ -9,6 +9,7 @@
 #include "counter.hpp"
 #include "fiber.hpp"
 #include "fork.hpp"
+#include "pair.hpp"
 #include "spy.hpp"
 
 using namespace rollback;
@@ -30,7 +31,7 @@ constexpr char line[] = "a line of the replay\n";
 void write_a_buffered_line() { std::fputs(line, fdopen(dup(STDERR_FILENO), "w")); }
 
 void play_a_new_match() {
-  counter::Pair pair;
+  Pair pair;
   pair.play_with_swaps(30);
   CHECK(pair.one.agreed_frames() == 30 && pair.one_game.count == 90);
 }
@@ -38,7 +39,7 @@ void play_a_new_match() {
 void a_step_may_exit_though_its_session_or_rehearsal_is_static() {
   for (const bool is_rehearsal : {false, true}) {
     const Ending ending = run_in_a_fork([&] {
-      static Spy<counter::Engine<>> game;
+      static Spy<Counter> game;
       static Session session({7, Player::one}, game);
       static Rehearsal rehearsal(8, game);
       write_a_buffered_line();
@@ -54,7 +55,7 @@ void a_step_may_exit_though_its_session_or_rehearsal_is_static() {
 // Runs `main_loop` while a session's step has yielded.
 Ending run_during_a_yield(const std::function<void(std::optional<Session> &, Fiber &)> &main_loop) {
   return run_in_a_fork([&] {
-    Spy<counter::Engine<>> game;
+    Spy<Counter> game;
     std::optional<Session> session(std::in_place, Config{7, Player::one}, game);
     Fiber fiber([&] { (void)session->advance(1); });
     game.on(Call::step, [&] { fiber.yield(); });
@@ -79,7 +80,7 @@ void a_step_that_returns_to_a_destroyed_session_aborts() {
   CHECK(resumed.is_abort("destroyed"));
 
   const Ending returned = run_in_a_fork([] {
-    Spy<counter::Engine<>> game;
+    Spy<Counter> game;
     std::optional<Session> session(std::in_place, Config{7, Player::one}, game);
     game.on(Call::step, [&] { session.reset(); });
     (void)session->advance(1);
@@ -105,21 +106,21 @@ void count_down_to_the_interruption(const Call &call) {
 
 // `advance` and `settle` each save, restore, step and ask for a fingerprint.
 struct SessionScene {
-  Spy<counter::Engine<>> game;
-  counter::Engine<> other_game;
+  Spy<Counter> game;
+  Counter other_game;
   Session session{{7, Player::one, 30}, game}, other{{7, Player::two, 30}, other_game};
 
   void play() {
-    counter::play_until(session, 10, 1);
-    counter::play_until(other, 5, 2);
+    play_until(session, 10, 1);
+    play_until(other, 5, 2);
     CHECK(!session.receive(other.packet()) && session.settle() == 10);
-    counter::play_until(other, 8, 3);
+    play_until(other, 8, 3);
     CHECK(!session.receive(other.packet()) && session.advance(1) == Progress::advanced);
   }
 };
 
 struct RehearsalScene {
-  Spy<counter::Engine<>> game;
+  Spy<Counter> game;
   Rehearsal rehearsal{2, game};
 
   void play() {

@@ -4,14 +4,14 @@
 #include "check.hpp"
 #include "counter.hpp"
 #include "online.hpp"
+#include "pair.hpp"
 
 using namespace rollback;
-using counter::Pair, counter::play_until;
 
 namespace {
 
 void a_checkpoint_is_confirmed_then_agreed_then_known_to_be_delivered() {
-  Pair pair;
+  Pair<> pair = {.max_rollback = 30};
   pair.play(10);
   CHECK(pair.one_game.fingerprints == 1 && pair.one_game.last_fingerprint == 10);
   CHECK(pair.two_game.fingerprints == 1 && pair.two_game.last_fingerprint == 20);
@@ -79,7 +79,7 @@ void one_packet_brings_the_longest_backlog() {
 }
 
 void one_swap_shows_that_the_other_game_offers_none() {
-  Pair<counter::Engine<Game>> pair;
+  Pair<Counter, PlainCounter> pair;
   pair.play(1);
   CHECK(!pair.one.peer_lacks_fingerprints());
   pair.swap();

@@ -7,6 +7,7 @@
 #include "check.hpp"
 #include "counter.hpp"
 #include "online.hpp"
+#include "pair.hpp"
 
 using namespace rollback;
 
@@ -140,14 +141,14 @@ void fingerprints_never_pile_up() {
     CHECK(pair.one.packet().size() < 100 && pair.two.packet().size() < 100);
   };
 
-  counter::Pair<counter::Engine<Game>> mixed;
+  Pair<Counter, PlainCounter> mixed;
   play_long(mixed, 19);
   for (const Session *session : {&mixed.one, &mixed.two}) {
     CHECK(session->agreed_frames() == 0 && !session->drift());
   }
 
   for (const std::int64_t slip : {19, 99'999}) {
-    counter::Pair pair;
+    Pair pair;
     play_long(pair, slip);
     for (const Session *session : {&pair.one, &pair.two}) {
       CHECK(session->agreed_frames() == slip - 9 && session->drift().value().checkpoint == slip + 1);

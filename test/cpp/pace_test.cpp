@@ -33,7 +33,7 @@ struct Setup {
 
 struct Side {
   Setup setup;
-  Spy<counter::Engine<>> game;
+  Spy<Counter> game;
   Session session;
   std::multimap<int, std::vector<std::uint8_t>> inbox;  // By time of arrival.
   int easings = 0, stalls = 0;

@@ -13,7 +13,7 @@ using namespace rollback;
 namespace {
 
 void each_call_plays_a_frame_and_replays_the_latest() {
-  Spy<counter::Engine<>> game;
+  Spy<Counter> game;
   std::string steps;  // Their frames, with an r for a replay.
   game.on_call = [&](const Call &call) {
     if (call.kind != Call::step) return;
@@ -46,11 +46,11 @@ void the_duel_rehearses_to_its_end() {
 }
 
 // Its snapshot leaves out the bonus.
-struct BonusCounter : counter::Engine<> {
+struct BonusCounter : Counter {
   std::uint32_t bonus = 0;
 
   void step(std::int64_t frame, Inputs inputs, bool is_replay) noexcept override {
-    Engine::step(frame, inputs, is_replay);
+    Counter::step(frame, inputs, is_replay);
     count += bonus;
     if (frame == 5) bonus = 1;
   }
@@ -72,7 +72,7 @@ void a_field_that_the_snapshot_leaves_out_is_found() {
 }
 
 // Its snapshot leaves out a flag, which is set for one step in every `cycle`.
-struct FlagCounter : counter::Engine<> {
+struct FlagCounter : Counter {
   int cycle, steps = 0;
 
   explicit FlagCounter(int length) : cycle(length) {}
@@ -117,8 +117,8 @@ void a_bad_depth_or_a_game_without_fingerprints_throws() {
   for (int depth = -260; depth <= 260; depth++) depths.push_back(depth);
 
   for (const int depth : depths) {
-    CHECK(is_accepted(depth, counter::Engine<>()) == (1 <= depth && depth <= 120));
-    CHECK(!is_accepted(depth, counter::Engine<Game>()));
+    CHECK(is_accepted(depth, Counter()) == (1 <= depth && depth <= 120));
+    CHECK(!is_accepted(depth, PlainCounter()));
   }
 }
 

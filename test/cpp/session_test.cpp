@@ -10,6 +10,7 @@
 #include "check.hpp"
 #include "fiber.hpp"
 #include "fork.hpp"
+#include "pair.hpp"
 #include "rollback.hpp"
 #include "spy.hpp"
 
@@ -37,62 +38,47 @@ struct Tape : FingerprintedGame {
   Fingerprint fingerprint() noexcept override { return played.size(); }
 };
 
-struct Pair {
-  Spy<Tape> ann_game, bo_game;
-  Session ann{{.match_id = 7, .player = Player::one}, ann_game};
-  Session bo{{.match_id = 7, .player = Player::two}, bo_game};
-
-  void play(Buttons one, Buttons two) {
-    CHECK(ann.advance(one) == Progress::advanced && bo.advance(two) == Progress::advanced);
-  }
-
-  void trade() { CHECK(!ann.receive(bo.packet()) && !bo.receive(ann.packet())); }
-};
-
 void each_snapshot_comes_back_as_it_was_saved() {
-  Pair pair;
-  for (Buttons two : {0, 0, 5, 6}) pair.play(1, two);
-  pair.trade();
-  CHECK(pair.ann.settle() == 2 && pair.bo.settle() == 4);
-  CHECK(pair.ann_game.played == (Bytes{1, 0, 1, 0, 1, 5, 1, 6}));
-  CHECK(pair.bo_game.played == pair.ann_game.played);
-  CHECK(pair.ann.frame() == 4 && pair.ann.confirmed_frames() == 4);
-  CHECK(pair.ann.delivered_frames() == 0 && pair.bo.delivered_frames() == 4);
+  Pair<Tape> pair;
+  for (Buttons two : {0, 0, 5, 6}) pair.advance(1, two);
+  pair.hear_in_turn();
+  CHECK(pair.one.settle() == 2 && pair.two.settle() == 4);
+  CHECK(pair.one_game.played == (Bytes{1, 0, 1, 0, 1, 5, 1, 6}));
+  CHECK(pair.two_game.played == pair.one_game.played);
+  CHECK(pair.one.frame() == 4 && pair.one.confirmed_frames() == 4);
+  CHECK(pair.one.delivered_frames() == 0 && pair.two.delivered_frames() == 4);
 }
 
 void a_game_is_asked_for_a_fingerprint_at_each_checkpoint() {
-  Pair pair;
+  Pair<Tape> pair;
   std::vector<std::size_t> asked_at;
-  pair.ann_game.on(Call::fingerprint, [&] { asked_at.push_back(pair.ann_game.played.size() / 2); });
+  pair.one_game.on(Call::fingerprint, [&] { asked_at.push_back(pair.one_game.played.size() / 2); });
   for (int frame = 0; frame < 25; frame++) {
-    pair.play(1, frame < 19 ? 0 : 5);
-    pair.trade();
+    pair.advance(1, frame < 19 ? 0 : 5);
+    pair.hear_in_turn();
   }
   CHECK(asked_at == (std::vector<std::size_t>{10, 20, 20}));
 }
 
 void buttons_count_after_the_input_delay() {
-  Spy<Tape> ann_game, bo_game;
-  Session ann({.match_id = 7, .player = Player::one, .input_delay = 2}, ann_game);
-  Session bo({.match_id = 7, .player = Player::two}, bo_game);
+  Pair<Tape> pair = {.input_delays = {2, 0}};
   for (Buttons buttons = 1; buttons <= 5; buttons++) {
-    CHECK(ann.advance(buttons) == Progress::advanced);
-    CHECK(bo.advance(buttons * 10) == Progress::advanced);
-    CHECK(!bo.receive(ann.packet()) && !ann.receive(bo.packet()));
-    ann.settle();
-    bo.settle();
+    pair.advance(buttons, buttons * 10);
+    CHECK(!pair.two.receive(pair.one.packet()) && !pair.one.receive(pair.two.packet()));
+    pair.one.settle();
+    pair.two.settle();
   }
 
-  CHECK(ann_game.played == (Bytes{0, 10, 0, 20, 1, 30, 2, 40, 3, 50}));
-  CHECK(bo_game.played == ann_game.played);
-  CHECK(ann_game.restores == 5 && bo_game.restores == 0);
-  CHECK(ann.frame() == 5 && ann.delivered_frames() == 7);
+  CHECK(pair.one_game.played == (Bytes{0, 10, 0, 20, 1, 30, 2, 40, 3, 50}));
+  CHECK(pair.two_game.played == pair.one_game.played);
+  CHECK(pair.one_game.restores == 5 && pair.two_game.restores == 0);
+  CHECK(pair.one.frame() == 5 && pair.one.delivered_frames() == 7);
 }
 
 void a_silent_peer_means_waiting() {
-  Pair pair;
-  for (int frame = 0; frame < 8; frame++) pair.play(1, 2);
-  CHECK(pair.ann.advance(1) == Progress::too_far_ahead && pair.ann.frame() == 8);
+  Pair<Tape> pair;
+  for (int frame = 0; frame < 8; frame++) pair.advance(1, 2);
+  CHECK(pair.one.advance(1) == Progress::too_far_ahead && pair.one.frame() == 8);
 }
 
 // Makes a packet in a copy of this process, so that this one's sessions are left as they were.
@@ -105,43 +91,43 @@ Bytes packet_from_a_fork(const std::function<Bytes()> &make) {
 }
 
 void strays_are_refused() {
-  Pair pair, restarted;
-  Session rematch({.match_id = 8, .player = Player::two}, pair.bo_game);
-  pair.play(1, 2);
-  pair.trade();
-  CHECK(pair.ann.receive({}) == BadPacket::malformed);
-  CHECK(pair.ann.receive(Bytes{1, 2, 3}) == BadPacket::malformed);
-  CHECK(pair.ann.receive(rematch.packet()) == BadPacket::wrong_match);
-  CHECK(pair.ann.receive(pair.ann.packet()) == BadPacket::wrong_player);
-  CHECK(restarted.ann.receive(pair.bo.packet()) == BadPacket::restarted);
-  CHECK(pair.ann.receive(restarted.bo.packet()) == BadPacket::restarted);
+  Pair<Tape> pair, restarted;
+  Session rematch({.match_id = 8, .player = Player::two}, pair.two_game);
+  pair.advance(1, 2);
+  pair.hear_in_turn();
+  CHECK(pair.one.receive({}) == BadPacket::malformed);
+  CHECK(pair.one.receive(Bytes{1, 2, 3}) == BadPacket::malformed);
+  CHECK(pair.one.receive(rematch.packet()) == BadPacket::wrong_match);
+  CHECK(pair.one.receive(pair.one.packet()) == BadPacket::wrong_player);
+  CHECK(restarted.one.receive(pair.two.packet()) == BadPacket::restarted);
+  CHECK(pair.one.receive(restarted.two.packet()) == BadPacket::restarted);
 
   const Bytes from_the_future = packet_from_a_fork([&] {
-    pair.play(1, 2);
-    pair.trade();
-    return pair.bo.packet();
+    pair.advance(1, 2);
+    pair.hear_in_turn();
+    return pair.two.packet();
   });
-  CHECK(pair.ann.receive(from_the_future) == BadPacket::impossible);
+  CHECK(pair.one.receive(from_the_future) == BadPacket::impossible);
 }
 
 // A launcher may fork each run of the game, after it has made sessions of its own.
 void a_restart_in_another_process_is_noticed() {
-  Pair pair;
-  const auto new_run = [] { return Pair().bo.packet(); };
-  CHECK(!pair.ann.receive(packet_from_a_fork(new_run)));
-  CHECK(pair.ann.receive(packet_from_a_fork(new_run)) == BadPacket::restarted);
-  CHECK(pair.ann.receive(new_run()) == BadPacket::restarted);
+  Pair<Tape> pair;
+  const auto new_run = [] { return Pair<Tape>().two.packet(); };
+  CHECK(!pair.one.receive(packet_from_a_fork(new_run)));
+  CHECK(pair.one.receive(packet_from_a_fork(new_run)) == BadPacket::restarted);
+  CHECK(pair.one.receive(new_run()) == BadPacket::restarted);
 }
 
 void every_bit_of_a_match_id_counts() {
   Tape game;
   for (const std::uint64_t id : {std::uint64_t{0}, std::uint64_t{7}, UINT64_MAX}) {
-    Session ann({.match_id = id, .player = Player::one}, game);
-    const Session bo({.match_id = id, .player = Player::two}, game);
-    CHECK(!ann.receive(bo.packet()));
+    Session one({.match_id = id, .player = Player::one}, game);
+    const Session two({.match_id = id, .player = Player::two}, game);
+    CHECK(!one.receive(two.packet()));
     for (int bit = 0; bit < 64; bit++) {
       const Session stranger({.match_id = id ^ (1ull << bit), .player = Player::two}, game);
-      CHECK(ann.receive(stranger.packet()) == BadPacket::wrong_match);
+      CHECK(one.receive(stranger.packet()) == BadPacket::wrong_match);
     }
   }
 }
@@ -176,26 +162,26 @@ void a_config_is_accepted_exactly_when_it_is_valid() {
 }
 
 void a_game_may_drive_another_session() {
-  Pair outer, inner;
-  for (int frame = 0; frame < 3; frame++) outer.play(1, 2);
-  outer.trade();
-  outer.ann_game.on(Call::step, [&] { inner.play(8, 9); });
-  CHECK(outer.ann.settle() == 3);
-  CHECK(outer.ann_game.played == (Bytes{1, 2, 1, 2, 1, 2}));
-  CHECK(inner.ann_game.played == (Bytes{8, 0, 8, 0, 8, 0}));
+  Pair<Tape> outer, inner;
+  for (int frame = 0; frame < 3; frame++) outer.advance(1, 2);
+  outer.hear_in_turn();
+  outer.one_game.on(Call::step, [&] { inner.advance(8, 9); });
+  CHECK(outer.one.settle() == 3);
+  CHECK(outer.one_game.played == (Bytes{1, 2, 1, 2, 1, 2}));
+  CHECK(inner.one_game.played == (Bytes{8, 0, 8, 0, 8, 0}));
 }
 
 void a_game_that_calls_its_own_session_aborts() {
   const auto call_in_a_step = [](void (*call)(Session &own)) {
     return run_in_a_fork([&] {
-      Pair pair;
+      Pair<Tape> pair;
       bool is_called = false;
-      pair.ann_game.on(Call::step, [&] {
+      pair.one_game.on(Call::step, [&] {
         if (std::exchange(is_called, true)) return;  // Or a nested `advance` would never end.
-        call(pair.ann);
+        call(pair.one);
         std::exit(0);
       });
-      pair.play(1, 2);
+      pair.advance(1, 2);
     });
   };
 
@@ -227,9 +213,9 @@ void a_game_that_calls_its_own_rehearsal_aborts() {
         if (std::exchange(calls_back, false)) (void)rehearsal.advance({1, 2});
       });
 
-      Pair pair;
-      pair.ann_game.on(Call::step, [&] { CHECK(!rehearsal.advance({1, 2})); });
-      pair.play(1, 2);
+      Pair<Tape> pair;
+      pair.one_game.on(Call::step, [&] { CHECK(!rehearsal.advance({1, 2})); });
+      pair.advance(1, 2);
     });
   };
   CHECK(rehearse_in_a_step(false).is_clean());
@@ -240,53 +226,53 @@ void matches_on_different_threads_keep_apart() {
   std::vector<std::jthread> threads;
   for (std::uint8_t id = 1; id <= 4; id++) {
     threads.emplace_back([id] {
-      Pair pair;
+      Pair<Tape> pair;
       Bytes expected;
       for (int frame = 0; frame < 3000; frame++) {
         const std::uint8_t two = frame % 3;
-        pair.play(id, two);
-        pair.trade();
+        pair.advance(id, two);
+        pair.hear_in_turn();
         expected.insert(expected.end(), {id, two});
       }
 
-      pair.ann.settle();
-      pair.bo.settle();
-      CHECK(pair.ann_game.played == expected && pair.bo_game.played == expected);
+      pair.one.settle();
+      pair.two.settle();
+      CHECK(pair.one_game.played == expected && pair.two_game.played == expected);
     });
   }
 }
 
 void a_step_may_yield_to_another_match() {
-  Pair first, second;
+  Pair<Tape> first, second;
   for (int frame = 0; frame < 2; frame++) {
-    first.play(1, 2);
-    second.play(8, 9);
+    first.advance(1, 2);
+    second.advance(8, 9);
   }
-  first.trade();
-  second.trade();
+  first.hear_in_turn();
+  second.hear_in_turn();
 
   // Both are in the middle of a replay at once.
-  Fiber one([&] { first.ann.settle(); }), other([&] { second.ann.settle(); });
-  first.ann_game.on(Call::step, [&] { one.yield(); });
-  second.ann_game.on(Call::step, [&] { other.yield(); });
+  Fiber one([&] { first.one.settle(); }), other([&] { second.one.settle(); });
+  first.one_game.on(Call::step, [&] { one.yield(); });
+  second.one_game.on(Call::step, [&] { other.yield(); });
   while (!one.is_done()) {
     one.resume();
     other.resume();
   }
 
-  CHECK(first.ann_game.played == (Bytes{1, 2, 1, 2}));
-  CHECK(second.ann_game.played == (Bytes{8, 9, 8, 9}));
+  CHECK(first.one_game.played == (Bytes{1, 2, 1, 2}));
+  CHECK(second.one_game.played == (Bytes{8, 9, 8, 9}));
 }
 
 // A whole match on one fiber, which yields from half of its games' callbacks.
 struct Job {
-  Pair pair;
+  Pair<Tape> pair;
   Bytes expected;
   std::mt19937 random;
   Fiber fiber{[this] { run(); }};
 
   explicit Job(unsigned seed) : random(seed) {
-    pair.ann_game.on_call = pair.bo_game.on_call = [this](const Call &) {
+    pair.one_game.on_call = pair.two_game.on_call = [this](const Call &) {
       if (random() % 2) fiber.yield();
     };
   }
@@ -294,13 +280,13 @@ struct Job {
   void run() {
     for (int frame = 1; frame <= 12; frame++) {
       const std::uint8_t one = random(), two = random();
-      pair.play(one, two);
+      pair.advance(one, two);
       expected.insert(expected.end(), {one, two});
-      if (frame % 3 == 0) pair.trade();
+      if (frame % 3 == 0) pair.hear_in_turn();
     }
 
-    pair.ann.settle();
-    pair.bo.settle();
+    pair.one.settle();
+    pair.two.settle();
   }
 };
 
@@ -318,8 +304,8 @@ void each_game_gets_its_own_fight_however_fibers_are_scheduled() {
       }
 
       if (const Job &oldest = jobs.front(); oldest.fiber.is_done()) {
-        CHECK(oldest.pair.ann_game.played == oldest.expected);
-        CHECK(oldest.pair.bo_game.played == oldest.expected);
+        CHECK(oldest.pair.one_game.played == oldest.expected);
+        CHECK(oldest.pair.two_game.played == oldest.expected);
         jobs.pop_front();
       }
     }
