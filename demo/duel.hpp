@@ -113,6 +113,7 @@ struct BasicEngine : Base {
 };
 
 using Engine = BasicEngine<rollback::FingerprintedGame>;
+using PlainEngine = BasicEngine<rollback::Game>;
 
 // A player's moves in order, each held for some frames. After the last one, the player rests.
 struct Move {

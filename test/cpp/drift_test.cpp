@@ -3,6 +3,7 @@
 
 #include "check.hpp"
 #include "counter.hpp"
+#include "diarist.hpp"
 #include "online.hpp"
 #include "pair.hpp"
 
@@ -90,32 +91,10 @@ void one_swap_shows_that_the_other_game_offers_none() {
   CHECK(pair.one_game.fingerprints == 10 && pair.two_game.fingerprints == 0);
 }
 
-// Writes down each save, restore and step.
-template <class Base>
-struct Diarist : duel::BasicEngine<Base> {
-  std::vector<std::int64_t> diary;
-
-  void save(std::vector<std::uint8_t> &snapshot) noexcept override {
-    duel::BasicEngine<Base>::save(snapshot);
-    diary.push_back(-1);
-  }
-
-  void restore(std::span<const std::uint8_t> snapshot) noexcept override {
-    duel::BasicEngine<Base>::restore(snapshot);
-    diary.push_back(-2);
-    diary.insert(diary.end(), snapshot.begin(), snapshot.end());
-  }
-
-  void step(std::int64_t frame, Inputs inputs, bool is_replay) noexcept override {
-    duel::BasicEngine<Base>::step(frame, inputs, is_replay);
-    diary.insert(diary.end(), {-3, frame, inputs.one, inputs.two, is_replay});
-  }
-};
-
 // Plays a duel with fingerprints and without, side by side. Returns the frames that both agreed.
 std::int64_t check_that_comparing_is_free(const duel::Setup &setup) {
-  duel::Match<Diarist<FingerprintedGame>> match(setup);
-  duel::Match<Diarist<Game>> plain(setup);
+  duel::Match<Diarist<duel::Engine>> match(setup);
+  duel::Match<Diarist<duel::PlainEngine>> plain(setup);
   while (!match.is_finished()) {
     CHECK(match.now < 1'000'000);
     match.tick();
@@ -123,8 +102,10 @@ std::int64_t check_that_comparing_is_free(const duel::Setup &setup) {
     for (int side : {0, 1}) {
       auto &with = match.machines[side];
       auto &without = plain.machines[side];
+      std::vector<Entry> diary = with.game.take_diary();
+      std::erase_if(diary, [](const Entry &entry) { return entry.kind == Call::fingerprint; });
+      CHECK(diary == without.game.take_diary());
       CHECK(!with.session.drift());
-      CHECK(std::exchange(with.game.diary, {}) == std::exchange(without.game.diary, {}));
       CHECK(with.stalls == without.stalls && with.easings == without.easings);
       CHECK(with.session.confirmed_frames() == without.session.confirmed_frames());
       CHECK(with.session.delivered_frames() == without.session.delivered_frames());

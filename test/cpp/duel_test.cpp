@@ -1,5 +1,6 @@
 // Plays scripted duels over bad links, and holds each frame against the same duel with no lag.
 #include "check.hpp"
+#include "diarist.hpp"
 #include "online.hpp"
 
 using namespace duel;
@@ -169,47 +170,36 @@ void delays_that_cover_the_round_trip_end_the_rewinds() {
   }
 }
 
-// Boils every call that it gets down to one number.
-struct Digester : Engine {
-  std::uint64_t digest = 0;
-
-  void note(std::initializer_list<std::int64_t> numbers) {
+// Boils one tick's calls down into a number. The two records below depend on just how.
+void add_tick(std::uint64_t &digest, const std::vector<Entry> &diary) {
+  const auto add = [&](std::initializer_list<std::int64_t> numbers) {
     for (const std::int64_t number : numbers) digest = digest * 1'000'003 + number;
-  }
+  };
 
-  void save(std::vector<std::uint8_t> &snapshot) noexcept override {
-    Engine::save(snapshot);
-    note({1});
+  for (const Entry &entry : diary) {
+    switch (entry.kind) {
+      case Call::save: add({1}); break;
+      case Call::restore: add({2, entry.state.hash()}); break;
+      case Call::step: add({3, entry.frame, entry.one, entry.two, entry.is_replay}); break;
+      case Call::fingerprint: add({4}); break;
+    }
   }
-
-  void restore(std::span<const std::uint8_t> snapshot) noexcept override {
-    Engine::restore(snapshot);
-    note({2, state.hash()});
-  }
-
-  void step(std::int64_t frame, rollback::Inputs inputs, bool is_replay) noexcept override {
-    Engine::step(frame, inputs, is_replay);
-    note({3, frame, inputs.one, inputs.two, is_replay});
-  }
-
-  rollback::Fingerprint fingerprint() noexcept override {
-    note({4});
-    return Engine::fingerprint();
-  }
-};
+  add({5});
+}
 
 std::uint64_t digest_of_duels(Setup (*make_setup)(unsigned seed), bool ignores_easing) {
   std::uint64_t digest = 0;
   for (unsigned seed = 0; seed < 300; seed++) {
-    Match<Digester> match(make_setup(seed));
+    Match<Diarist<>> match(make_setup(seed));
+    std::uint64_t by_side[2] = {};
     for (auto &machine : match.machines) machine.ignores_easing = ignores_easing;
     while (!match.is_finished()) {
       CHECK(match.now < 1'000'000);
       match.tick();
-      for (auto &machine : match.machines) machine.game.note({5});
+      for (int side : {0, 1}) add_tick(by_side[side], match.machines[side].game.take_diary());
     }
 
-    for (const auto &machine : match.machines) digest = digest * 31 + machine.game.digest;
+    for (const std::uint64_t of_side : by_side) digest = digest * 31 + of_side;
   }
   return digest;
 }

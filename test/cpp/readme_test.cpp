@@ -115,8 +115,7 @@ Screen play_against_a_plain_engine(const duel::Setup &setup, int side) {
   duel::Link links[] = {{setup.conditions[0], 1}, {setup.conditions[1], 2}};
   std::binary_semaphore turns[] = {std::binary_semaphore(1), std::binary_semaphore(0)};
   std::thread opponent([&, other = 1 - side] {
-    using PlainEngine = duel::BasicEngine<rollback::Game>;
-    duel::Machine<PlainEngine> machine(setup.config(other), setup.scripts[other]);
+    duel::Machine<duel::PlainEngine> machine(setup.config(other), setup.scripts[other]);
     Socket clock = {links[side], links[other], turns[other], turns[side]};
     while (clock.next_tick()) machine.tick(clock.now, clock.incoming, clock.outgoing);
     CHECK(machine.session.confirmed_frames() >= machine.game.state.frames);
