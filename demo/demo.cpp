@@ -5,6 +5,7 @@
 #include "online.hpp"
 
 using namespace duel;
+using namespace sim;
 
 namespace {
 
@@ -45,8 +46,8 @@ std::string draw(const State &state) {
 }
 
 std::string news(const Machine<Screen> &machine) {
-  if (machine.is_decided()) return "agreed";
-  if (machine.is_void()) return "void";
+  if (is_decided(machine)) return "agreed";
+  if (is_void(machine)) return "void";
   if (machine.game.just_replayed > 0) return "rewound " + std::to_string(machine.game.just_replayed);
   return machine.game.state.is_over() ? "over?" : "";
 }
@@ -60,8 +61,8 @@ void report(const char *who, const State &state) {
 }  // namespace
 
 int main() {
-  const Conditions bad = {.delay = 4, .jitter = 3, .percent_lost = 20, .percent_repeated = 5};
-  const Setup setup = {.conditions = {bad, bad}};
+  const Conditions bad = {.lag = 4, .jitter = 3, .percent_lost = 20, .percent_repeated = 5};
+  const Setup setup = comeback_over(bad);
   Match<Screen> match(setup);
   auto &[one, two] = match.machines;
 
@@ -70,7 +71,7 @@ int main() {
   std::printf("tick  %-47s %s\n", "Player 1's screen", "Player 2's screen");
 
   std::string shown;
-  while (!match.is_finished()) {
+  while (!is_finished(match)) {
     one.game.just_replayed = two.game.just_replayed = 0;
     match.tick();
 
@@ -83,17 +84,18 @@ int main() {
   }
 
   std::puts("");
-  if (one.is_void() || two.is_void()) {
+  if (is_void(one) || is_void(two)) {
     std::puts("The two games drifted apart, so the match is void.");
     return 1;
   }
 
   for (const auto *machine : {&one, &two}) {
     report(machine == &one ? "Player 1" : "Player 2", machine->game.state);
-    std::printf(" (rewinds: %d, waits: %d)\n", machine->game.rewinds, machine->stalls + machine->easings);
+    std::printf(" (rewinds: %d, waits: %zu)\n", machine->game.rewinds,
+                machine->stalls.size() + machine->easings.size());
   }
 
-  const State truth = fight_with_no_lag(setup.scripts).back();
+  const State truth = fight_with_no_lag(setup).back();
   report("No lag", truth);
   std::puts("");
   return one.game.state == truth && two.game.state == truth ? 0 : 1;

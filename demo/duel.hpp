@@ -132,15 +132,6 @@ inline Buttons buttons_at(const Script &script, std::int64_t frame) {
   return rest;
 }
 
-// Plays the fight on one couch, without the library. Returns the state after each frame.
-inline std::vector<State> fight_with_no_lag(const Scripts &scripts) {
-  std::vector<State> states;
-  for (State state; !state.is_over(); states.push_back(state)) {
-    state.step({buttons_at(scripts[0], state.frames), buttons_at(scripts[1], state.frames)});
-  }
-  return states;
-}
-
 // One lands two blows. Two parries the third on its very last frame, and comes back to win.
 inline const Scripts comeback = {
     Script{{forward, 26}, {slash, 11}, {forward, 12}, {slash, 11}, {forward, 12}, {slash, 11},

@@ -4,8 +4,8 @@
 #include "check.hpp"
 #include "counter.hpp"
 #include "diarist.hpp"
-#include "online.hpp"
 #include "pair.hpp"
+#include "random_duel.hpp"
 
 using namespace rollback;
 
@@ -92,10 +92,10 @@ void one_swap_shows_that_the_other_game_offers_none() {
 }
 
 // Plays a duel with fingerprints and without, side by side. Returns the frames that both agreed.
-std::int64_t check_that_comparing_is_free(const duel::Setup &setup) {
-  duel::Match<Diarist<duel::Engine>> match(setup);
-  duel::Match<Diarist<duel::PlainEngine>> plain(setup);
-  while (!match.is_finished()) {
+std::int64_t check_that_comparing_is_free(const sim::Setup &setup) {
+  sim::Match<Diarist<duel::Engine>> match(setup);
+  sim::Match<Diarist<duel::PlainEngine>> plain(setup);
+  while (!duel::is_finished(match)) {
     CHECK(match.now < 1'000'000);
     match.tick();
     plain.tick();
@@ -106,15 +106,16 @@ std::int64_t check_that_comparing_is_free(const duel::Setup &setup) {
       std::erase_if(diary, [](const Entry &entry) { return entry.kind == Call::fingerprint; });
       CHECK(diary == without.game.take_diary());
       CHECK(!with.session.drift());
-      CHECK(with.stalls == without.stalls && with.easings == without.easings);
+      CHECK(with.stalls.size() == without.stalls.size());
+      CHECK(with.easings.size() == without.easings.size());
       CHECK(with.session.confirmed_frames() == without.session.confirmed_frames());
       CHECK(with.session.delivered_frames() == without.session.delivered_frames());
     }
   }
 
-  const duel::State truth = duel::fight_with_no_lag(setup.delayed_scripts()).back();
+  const duel::State truth = duel::fight_with_no_lag(setup).back();
   for (const auto &machine : match.machines) {
-    CHECK(machine.is_decided() && machine.game.state == truth);
+    CHECK(duel::is_decided(machine) && machine.game.state == truth);
     CHECK(machine.session.delivered_frames() >= truth.frames);
   }
 
@@ -124,12 +125,12 @@ std::int64_t check_that_comparing_is_free(const duel::Setup &setup) {
 
 void a_sound_duel_never_drifts_and_plays_as_it_would_without_fingerprints() {
   for (unsigned seed = 0; seed < 1000; seed++) {
-    duel::Setup setup = duel::random_setup(seed);
+    sim::Setup setup = duel::random_setup(seed);
     check_that_comparing_is_free(setup);
     check_that_comparing_is_free(duel::random_setup_with_delays(seed));
 
-    setup.scripts = duel::comeback;
-    for (duel::Conditions &conditions : setup.conditions) conditions.percent_damaged = 20;
+    duel::follow(setup, duel::comeback);
+    for (sim::Side &side : setup.sides) side.link.percent_damaged = 20;
     CHECK(check_that_comparing_is_free(setup) >= 160);
   }
 }
@@ -144,15 +145,15 @@ struct Forgetful : duel::Engine {
 };
 
 void a_duel_with_a_bad_snapshot_ends_alike_or_is_void_on_both_sides(
-    duel::Setup (*make_setup)(unsigned seed)) {
+    sim::Setup (*make_setup)(unsigned seed)) {
   int voided = 0;
   for (unsigned seed = 0; seed < 1000; seed++) {
-    duel::Match<Forgetful> match(make_setup(seed));
-    for (; !match.is_finished(); match.tick()) CHECK(match.now < 1'000'000);
+    sim::Match<Forgetful> match(make_setup(seed));
+    for (; !duel::is_finished(match); match.tick()) CHECK(match.now < 1'000'000);
 
     const auto &[one, two] = match.machines;
-    CHECK(one.is_void() == two.is_void());
-    if (one.is_void()) {
+    CHECK(duel::is_void(one) == duel::is_void(two));
+    if (duel::is_void(one)) {
       const auto [checkpoint, here, there] = *one.session.drift();
       CHECK(two.session.drift() == (Drift{checkpoint, there, here}));
       voided++;

@@ -1,15 +1,16 @@
 // Plays scripted duels over bad links, and holds each frame against the same duel with no lag.
 #include "check.hpp"
 #include "diarist.hpp"
-#include "online.hpp"
+#include "random_duel.hpp"
 
 using namespace duel;
+using namespace sim;
 
 namespace {
 
 // An engine that checks each call against the scripts, which the library can't see.
 struct Witness : Engine {
-  Scripts scripts;
+  Setup setup;
   int max_rollback = 0;
   std::int64_t confirmed = 0;  // What the session said before the call.
   std::vector<rollback::Inputs> inputs;
@@ -42,9 +43,8 @@ struct Witness : Engine {
   }
 
   void check_rewind_to(std::int64_t frame) {
-    const rollback::Inputs guessed = inputs.at(frame);
-    CHECK(guessed.one != buttons_at(scripts[0], frame) ||
-          guessed.two != buttons_at(scripts[1], frame));
+    const rollback::Inputs guessed = inputs.at(frame), held = setup.inputs_on(frame);
+    CHECK(guessed.one != held.one || guessed.two != held.two);
     longest_rewind = std::max<int>(longest_rewind, std::ssize(states) - frame);
     CHECK(longest_rewind <= max_rollback);
   }
@@ -54,12 +54,12 @@ struct CheckedMatch : Match<Witness> {
   // Plays the match to its end.
   explicit CheckedMatch(const Setup &setup) : Match(setup) {
     for (int side : {0, 1}) {
-      machines[side].game.scripts = setup.delayed_scripts();
-      machines[side].game.max_rollback = setup.max_rollback[side];
+      machines[side].game.setup = setup;
+      machines[side].game.max_rollback = setup.sides[side].max_rollback;
     }
 
-    const std::vector<State> truth = fight_with_no_lag(setup.delayed_scripts());
-    while (!is_finished()) {
+    const std::vector<State> truth = fight_with_no_lag(setup);
+    while (!is_finished(*this)) {
       CHECK(now < 1'000'000);
       tick();
       for (auto &machine : machines) check_progress(machine, truth);
@@ -88,42 +88,40 @@ struct CheckedMatch : Match<Witness> {
   }
 };
 
-Setup both_ways(Conditions conditions) { return {.conditions = {conditions, conditions}}; }
-
 void a_win_on_a_wrong_guess_is_undone() {
-  const CheckedMatch match(both_ways({.delay = 5}));
+  const CheckedMatch match(comeback_over({.lag = 5}));
   const Witness &one = match.machines[0].game;
   CHECK(one.endings_undone > 0);
   CHECK(one.state.fighters[0].health == 0 && one.state.fighters[1].health == 1);
 }
 
 void a_predictable_player_causes_no_rewinds() {
-  Setup setup = both_ways({.delay = 3, .jitter = 4, .percent_lost = 30, .percent_repeated = 20});
-  setup.scripts = {Script{{forward, 60}, {slash, 11}, {forward, 12}, {slash, 11}}, Script{}};
+  Setup setup = comeback_over({.lag = 3, .jitter = 4, .percent_lost = 30, .percent_repeated = 20});
+  follow(setup, {Script{{forward, 60}, {slash, 11}, {forward, 12}, {slash, 11}}, Script{}});
   const CheckedMatch match(setup);
   CHECK(match.machines[0].game.rewinds == 0);
   CHECK(match.machines[1].game.rewinds == 5);  // One for each change of buttons.
 }
 
 void ordinary_lag_never_holds_up_the_game() {
-  const CheckedMatch match(both_ways({.delay = 4, .jitter = 2, .percent_lost = 5}));
-  for (const auto &machine : match.machines) CHECK(machine.stalls == 0 && machine.easings == 0);
+  const CheckedMatch match(comeback_over({.lag = 4, .jitter = 2, .percent_lost = 5}));
+  for (const auto &machine : match.machines) CHECK(machine.stalls.empty() && machine.easings.empty());
 }
 
 void an_outage_is_waited_out() {
-  const CheckedMatch match(both_ways({.delay = 2, .outage_from = 78, .outage_to = 678}));
-  for (const auto &machine : match.machines) CHECK(machine.stalls > 590);
+  const CheckedMatch match(comeback_over({.lag = 2, .outage_from = 78, .outage_until = 678}));
+  for (const auto &machine : match.machines) CHECK(machine.stalls.size() > 590);
 }
 
 void the_side_that_began_first_eases_off() {
-  Setup setup = both_ways({.delay = 2});
-  setup.late_start = 5;
+  Setup setup = comeback_over({.lag = 2});
+  setup.sides[1].frozen_until = 5;
   const CheckedMatch match(setup);
-  CHECK(match.machines[0].easings == 4 && match.machines[1].easings == 0);
+  CHECK(match.machines[0].easings.size() == 4 && match.machines[1].easings.empty());
 }
 
 void a_damaged_packet_is_no_worse_than_a_lost_one() {
-  Setup setup = both_ways({.delay = 4, .jitter = 3, .percent_lost = 20, .percent_damaged = 20});
+  Setup setup = comeback_over({.lag = 4, .jitter = 3, .percent_lost = 20, .percent_damaged = 20});
   for (setup.seed = 0; setup.seed < 100; setup.seed++) {
     const CheckedMatch match(setup);
     for (const Link &link : match.links) CHECK(link.damaged_arrivals.size() >= 10);
@@ -153,9 +151,8 @@ void delays_that_cover_the_round_trip_end_the_rewinds() {
   for (int lag = 1; lag <= 10; lag++) {
     for (unsigned seed = 0; seed < 121; seed++) {
       Setup setup = random_setup_with_delays(seed);
-      const auto [one, two] = setup.input_delay;
-      if (one + two < 2 * lag + 2) continue;
-      setup.conditions = both_ways({.delay = lag}).conditions;
+      if (setup.sides[0].input_delay + setup.sides[1].input_delay < 2 * lag + 2) continue;
+      for (Side &side : setup.sides) side.link = {.lag = lag};
 
       // Easing takes a few seconds to share the delays out.
       Match<Engine> match(setup);
@@ -192,8 +189,8 @@ std::uint64_t digest_of_duels(Setup (*make_setup)(unsigned seed), bool ignores_e
   for (unsigned seed = 0; seed < 300; seed++) {
     Match<Diarist<>> match(make_setup(seed));
     std::uint64_t by_side[2] = {};
-    for (auto &machine : match.machines) machine.ignores_easing = ignores_easing;
-    while (!match.is_finished()) {
+    for (auto &machine : match.machines) machine.side.ignores_easing = ignores_easing;
+    while (!is_finished(match)) {
       CHECK(match.now < 1'000'000);
       match.tick();
       for (int side : {0, 1}) add_tick(by_side[side], match.machines[side].game.take_diary());

@@ -1,4 +1,4 @@
-// Runs part of a test in a copy of this process, which may exit or abort, and leaves this one as it was.
+// Runs part of a test in a copy of this process, which may exit or abort without harm to this one.
 #pragma once
 
 #include <sys/wait.h>

@@ -42,10 +42,10 @@ struct Ballast : FingerprintedGame {
 // These use all 32 bits and change on every frame, so every guess is wrong.
 Buttons mashing(int side, std::int64_t frame) { return (frame * 2 + side + 1) * 2'654'435'761u; }
 
-void play(std::int64_t frames, std::size_t snapshot_size, int max_rollback, int delay,
+void play(std::int64_t frames, std::size_t snapshot_size, int max_rollback, int lag,
           int input_delay = 0) {
-  const duel::Conditions conditions = {.delay = delay, .jitter = 3, .percent_lost = 10};
-  duel::Link links[] = {{conditions, 1}, {conditions, 2}};
+  const sim::Conditions conditions = {.lag = lag, .jitter = 3, .percent_lost = 10};
+  sim::Link links[] = {{conditions, 1}, {conditions, 2}};
   Ballast games[] = {Ballast(snapshot_size), Ballast(snapshot_size)};
   Session sessions[] = {{{UINT64_MAX, Player::one, max_rollback, input_delay}, games[0]},
                         {{UINT64_MAX, Player::two, max_rollback, input_delay}, games[1]}};
@@ -61,7 +61,7 @@ void play(std::int64_t frames, std::size_t snapshot_size, int max_rollback, int 
       if (session.frame() < frames) (void)session.advance(mashing(side, session.frame()));
       else session.settle();
 
-      const duel::Packet packet = session.packet();
+      const sim::Packet packet = session.packet();
       largest_packet = std::max(largest_packet, packet.size());
       links[side].send(now, packet);
     }
@@ -157,7 +157,7 @@ void fingerprints_never_pile_up() {
 }
 
 // Makes the last four bytes the CRC-32 of the rest, as a forger could.
-duel::Packet with_right_checksum(duel::Packet datagram) {
+sim::Packet with_right_checksum(sim::Packet datagram) {
   datagram.resize(datagram.size() - 4);
   std::uint32_t crc = ~0u;
   for (const std::uint8_t byte : datagram) {
@@ -175,7 +175,7 @@ void the_largest_datagrams_of_junk_are_refused() {
   CHECK(with_right_checksum(session.packet()) == session.packet());
   for (int byte = 0; byte < 256; byte++) {
     // After a record's opening, some of these bytes nest as deeply as there's room for.
-    duel::Packet junk(65'535, byte);
+    sim::Packet junk(65'535, byte);
     for (const int first : {byte, int(session.packet()[0])}) {
       junk[0] = first;
       CHECK(session.receive(junk) == BadPacket::malformed);

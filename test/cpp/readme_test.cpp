@@ -8,7 +8,7 @@
 
 // What one player saw and heard.
 struct Screen {
-  duel::Script script;
+  sim::Side side;
   std::int64_t drifts_at = INT64_MAX;  // From this checkpoint on, its fingerprints are wrong.
   std::int64_t frames_heard = 0;  // The frames that weren't muted.
   int draws = 0, waits = 0, strays = 0, endings_undone = 0;
@@ -54,14 +54,14 @@ struct World {
   void draw() { screen->draws++; }
 };
 
-rollback::Buttons read_buttons() { return duel::buttons_at(screen->script, screen->frames_heard); }
+rollback::Buttons read_buttons() { return screen->side.buttons(screen->frames_heard); }
 
 constexpr int ticks = 600;
 
 // The example keeps its thread until the match ends. So each side has one, and they take a tick in
 // turn, which makes every run the same.
 struct Socket {
-  duel::Link &incoming, &outgoing;
+  sim::Link &incoming, &outgoing;
   std::binary_semaphore &my_turn, &their_turn;
   int now = -1;
 
@@ -72,8 +72,8 @@ struct Socket {
     return true;
   }
 
-  std::optional<duel::Packet> receive() { return incoming.arrival(now); }
-  void send(const duel::Packet &packet) { outgoing.send(now, packet); }
+  std::optional<sim::Packet> receive() { return incoming.arrival(now); }
+  void send(const sim::Packet &packet) { outgoing.send(now, packet); }
   void log_stray(rollback::BadPacket) { screen->strays++; }
 };
 
@@ -83,10 +83,11 @@ namespace {
 
 // Plays the comeback, and expects both sides to announce the ending that it has with no lag. But if
 // they drift by checkpoint 160, which covers the last blow, then both have to void the match.
-std::array<Screen, 2> play_the_comeback(duel::Conditions from_one, duel::Conditions from_two,
+std::array<Screen, 2> play_the_comeback(sim::Conditions from_one, sim::Conditions from_two,
                                         std::int64_t drifts_at = INT64_MAX) {
-  std::array screens = {Screen{duel::comeback[0]}, Screen{duel::comeback[1], drifts_at}};
-  duel::Link links[] = {{from_one, 1}, {from_two, 2}};
+  const sim::Setup setup = duel::comeback_over(from_one, from_two);
+  std::array screens = {Screen{setup.sides[0]}, Screen{setup.sides[1], drifts_at}};
+  sim::Link links[] = {{from_one, 1}, {from_two, 2}};
   std::binary_semaphore turns[] = {std::binary_semaphore(1), std::binary_semaphore(0)};
   const auto play_side = [&](int side) {
     screen = &screens[side];
@@ -101,7 +102,7 @@ std::array<Screen, 2> play_the_comeback(duel::Conditions from_one, duel::Conditi
   for (const Screen &seen : screens) {
     CHECK(seen.is_void == (drifts_at <= 160));
     if (seen.is_void) CHECK(!seen.announced);
-    else CHECK(seen.announced == duel::fight_with_no_lag(duel::comeback).back());
+    else CHECK(seen.announced == duel::fight_with_no_lag(setup).back());
     CHECK(seen.draws == ticks && seen.strays == 0);
   }
   return screens;
@@ -109,13 +110,13 @@ std::array<Screen, 2> play_the_comeback(duel::Conditions from_one, duel::Conditi
 
 // Plays the example against an engine that offers no fingerprints, and expects it to announce the
 // ending that the duel has with no lag.
-Screen play_against_a_plain_engine(const duel::Setup &setup, int side) {
-  Screen seen = {setup.scripts[side]};
+Screen play_against_a_plain_engine(const sim::Setup &setup, int side) {
+  Screen seen = {setup.sides[side]};
   screen = &seen;
-  duel::Link links[] = {{setup.conditions[0], 1}, {setup.conditions[1], 2}};
+  sim::Link links[] = {{setup.sides[0].link, 1}, {setup.sides[1].link, 2}};
   std::binary_semaphore turns[] = {std::binary_semaphore(1), std::binary_semaphore(0)};
   std::thread opponent([&, other = 1 - side] {
-    duel::Machine<duel::PlainEngine> machine(setup.config(other), setup.scripts[other]);
+    sim::Machine<duel::PlainEngine> machine(setup, other);
     Socket clock = {links[side], links[other], turns[other], turns[side]};
     while (clock.next_tick()) machine.tick(clock.now, clock.incoming, clock.outgoing);
     CHECK(machine.session.confirmed_frames() >= machine.game.state.frames);
@@ -125,44 +126,44 @@ Screen play_against_a_plain_engine(const duel::Setup &setup, int side) {
   play(socket, setup.seed, static_cast<rollback::Player>(side));
   opponent.join();
 
-  CHECK(seen.announced == duel::fight_with_no_lag(setup.scripts).back());
+  CHECK(seen.announced == duel::fight_with_no_lag(setup).back());
   CHECK(!seen.is_void && seen.draws == ticks && seen.strays == 0);
   return seen;
 }
 
 void the_true_winner_is_named_though_the_other_engine_has_no_fingerprints() {
-  const duel::Conditions lag = {.delay = 5};
-  CHECK(play_against_a_plain_engine({.conditions = {lag, lag}}, 0).endings_undone > 0);
+  CHECK(play_against_a_plain_engine(duel::comeback_over({.lag = 5}), 0).endings_undone > 0);
 }
 
 void so_it_is_on_either_side_of_any_link() {
   std::mt19937 random(1);
   const auto below = [&](int limit) { return static_cast<int>(random() % limit); };
   for (unsigned seed = 0; seed < 60; seed++) {
-    duel::Setup setup = {.seed = seed};
-    for (duel::Conditions &conditions : setup.conditions) {
+    sim::Setup setup = duel::comeback_over({});
+    setup.seed = seed;
+    for (sim::Side &side : setup.sides) {
       const int outage_from = below(200);
-      conditions = {below(10), below(5), below(50), below(30), outage_from, outage_from + below(60)};
+      side.link = {below(10), below(5), below(50), below(30), outage_from, outage_from + below(60)};
     }
     play_against_a_plain_engine(setup, seed % 2);
   }
 }
 
 void a_win_on_a_wrong_guess_is_never_announced() {
-  for (int delay = 1; delay <= 7; delay++) {
-    const auto screens = play_the_comeback({.delay = delay}, {.delay = delay});
+  for (int lag = 1; lag <= 7; lag++) {
+    const auto screens = play_the_comeback({.lag = lag}, {.lag = lag});
     CHECK(screens[0].waits == 0 && screens[1].waits == 0);
-    if (delay >= 5) CHECK(screens[0].endings_undone > 0);
+    if (lag >= 5) CHECK(screens[0].endings_undone > 0);
   }
 }
 
 // If it's one way and at the end, one side knows the result first, and has to go on sending.
 void an_outage_is_shown_and_waited_out() {
-  const duel::Conditions up = {.delay = 3, .jitter = 3, .percent_lost = 20};
+  const sim::Conditions up = {.lag = 3, .jitter = 3, .percent_lost = 20};
   for (int from = 0; from < 200; from += 4) {
-    duel::Conditions down = up;
+    sim::Conditions down = up;
     down.outage_from = from;
-    down.outage_to = from + 60;
+    down.outage_until = from + 60;
     play_the_comeback(down, up);
     play_the_comeback(up, down);
     const auto screens = play_the_comeback(down, down);
@@ -172,8 +173,8 @@ void an_outage_is_shown_and_waited_out() {
 
 void drift_voids_the_match_unless_the_last_blow_was_agreed() {
   for (const int checkpoint : {10, 90, 150, 160, 170}) {
-    for (int delay = 1; delay <= 12; delay++) {
-      const duel::Conditions bad = {.delay = delay, .jitter = 3, .percent_lost = 50};
+    for (int lag = 1; lag <= 12; lag++) {
+      const sim::Conditions bad = {.lag = lag, .jitter = 3, .percent_lost = 50};
       play_the_comeback(bad, bad, checkpoint);
     }
   }

@@ -5,7 +5,7 @@
 
 #include "check.hpp"
 #include "counter.hpp"
-#include "duel.hpp"
+#include "online.hpp"
 #include "spy.hpp"
 
 using namespace rollback;
@@ -33,13 +33,13 @@ void each_call_plays_a_frame_and_replays_the_latest() {
 }
 
 void the_duel_rehearses_to_its_end() {
-  const auto &[one, two] = duel::comeback;
-  const std::vector<duel::State> truth = duel::fight_with_no_lag(duel::comeback);
+  const sim::Setup setup = duel::comeback_over({});
+  const std::vector<duel::State> truth = duel::fight_with_no_lag(setup);
   for (const int depth : {1, 8, 120}) {
     duel::Engine game;
     Rehearsal rehearsal(depth, game);
     for (int frame = 0; frame < std::ssize(truth); frame++) {
-      CHECK(!rehearsal.advance({duel::buttons_at(one, frame), duel::buttons_at(two, frame)}));
+      CHECK(!rehearsal.advance(setup.inputs_on(frame)));
       CHECK(game.state == truth[frame]);
     }
   }
