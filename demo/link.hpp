@@ -1,7 +1,9 @@
 // A simulated link, which delays, drops, repeats, reorders and damages packets.
 #pragma once
 
+#include <algorithm>
 #include <cstdint>
+#include <functional>
 #include <map>
 #include <optional>
 #include <random>
@@ -12,6 +14,9 @@ namespace sim {
 
 using Packet = std::vector<std::uint8_t>;
 
+// How much longer than usual the packet that's made on a tick takes, or nothing if it's lost.
+using HoldUp = std::function<std::optional<int>(int made)>;
+
 // Times are in ticks, of which a game has 60 a second.
 struct Conditions {
   int lag = 0;     // How long a packet takes.
@@ -20,6 +25,7 @@ struct Conditions {
   int percent_repeated = 0;
   int outage_from = 0, outage_until = 0;  // Everything that's sent in this time is lost.
   int percent_damaged = 0;                // These have one to three bytes changed.
+  HoldUp hold_up = [](int) { return 0; };
 };
 
 // One direction of the link.
@@ -28,10 +34,12 @@ class Link {
   Link(Conditions conditions, unsigned seed) : conditions_(conditions), random_(seed) {}
 
   void send(int now, const Packet &packet) {
+    longest_sent = std::max(longest_sent, packet.size());
+    const std::optional<int> held_for = conditions_.hold_up(now);
     const bool is_down = conditions_.outage_from <= now && now < conditions_.outage_until;
-    if (is_down || below(100) < conditions_.percent_lost) return;
+    if (!held_for || is_down || below(100) < conditions_.percent_lost) return;
     for (int copies = below(100) < conditions_.percent_repeated ? 2 : 1; copies > 0; copies--) {
-      const int due = now + conditions_.lag + below(conditions_.jitter + 1);
+      const int due = now + conditions_.lag + *held_for + below(conditions_.jitter + 1);
       const bool is_damaged =
           conditions_.percent_damaged > 0 && below(100) < conditions_.percent_damaged;
       in_flight_.emplace(due, Parcel{is_damaged ? damage(packet) : packet, is_damaged});
@@ -46,6 +54,7 @@ class Link {
   }
 
   std::vector<Packet> damaged_arrivals;
+  std::size_t longest_sent = 0;
 
  private:
   struct Parcel {

@@ -20,9 +20,17 @@ struct Side {
 
   // A frozen game accepts, plays and sends nothing. That's also how one starts late.
   int frozen_from = 0, frozen_until = 0;
+  int slow_every = 0;  // A slower clock has it frozen on one tick in this many.
+
+  // In the lobby, and once it has stopped, a game still trades packets, but plays no new frame.
+  int in_lobby_until = 0;
+  std::int64_t stops_at_frame = INT64_MAX;
+
   bool ignores_easing = false;
 
-  bool is_frozen(int now) const { return frozen_from <= now && now < frozen_until; }
+  bool is_frozen(int now) const {
+    return (frozen_from <= now && now < frozen_until) || (slow_every > 0 && now % slow_every == 0);
+  }
 
   // What the player holds on a frame, which is their buttons moved later by their input delay.
   rollback::Buttons held_on(std::int64_t frame) const {
@@ -63,7 +71,9 @@ struct Machine {
       if (const auto reason = session.receive(*packet)) refused[*reason].push_back(*packet);
     }
 
-    play(now);
+    if (now >= side.in_lobby_until && session.frame() < side.stops_at_frame) play(now);
+    else session.settle();
+
     outgoing.send(now, session.packet());
   }
 

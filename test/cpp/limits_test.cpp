@@ -6,7 +6,7 @@
 
 #include "check.hpp"
 #include "counter.hpp"
-#include "online.hpp"
+#include "match.hpp"
 #include "pair.hpp"
 
 using namespace rollback;
@@ -18,7 +18,7 @@ struct Ballast : FingerprintedGame {
   std::size_t snapshot_size;
   std::uint64_t hash = 0;
 
-  explicit Ballast(std::size_t size) : snapshot_size(size) {}
+  explicit Ballast(std::size_t size = 16) : snapshot_size(size) {}
 
   void save(std::vector<std::uint8_t> &snapshot) noexcept override {
     snapshot.resize(snapshot_size);
@@ -42,43 +42,42 @@ struct Ballast : FingerprintedGame {
 // These use all 32 bits and change on every frame, so every guess is wrong.
 Buttons mashing(int side, std::int64_t frame) { return (frame * 2 + side + 1) * 2'654'435'761u; }
 
-void play(std::int64_t frames, std::size_t snapshot_size, int max_rollback, int lag,
-          int input_delay = 0) {
-  const sim::Conditions conditions = {.lag = lag, .jitter = 3, .percent_lost = 10};
-  sim::Link links[] = {{conditions, 1}, {conditions, 2}};
-  Ballast games[] = {Ballast(snapshot_size), Ballast(snapshot_size)};
-  Session sessions[] = {{{UINT64_MAX, Player::one, max_rollback, input_delay}, games[0]},
-                        {{UINT64_MAX, Player::two, max_rollback, input_delay}, games[1]}};
+void time_a_match(std::int64_t frames, std::size_t snapshot_size, int max_rollback, int lag,
+                  int input_delay = 0) {
+  sim::Setup setup = {.seed = UINT64_MAX};  // That's the widest match id.
+  for (int at : {0, 1}) {
+    setup.sides[at] = {.link = {.lag = lag, .jitter = 3, .percent_lost = 10},
+                       .max_rollback = max_rollback,
+                       .input_delay = input_delay,
+                       .buttons = std::bind_front(mashing, at),
+                       .stops_at_frame = frames};
+  }
 
-  std::size_t largest_packet = 0;
-  int now = 0;
+  sim::Match<Ballast> match(setup);
+  auto &[one, two] = match.machines;
+  one.game.snapshot_size = two.game.snapshot_size = snapshot_size;
+
   const auto start = std::chrono::steady_clock::now();
-  for (; sessions[0].confirmed_frames() < frames || sessions[1].confirmed_frames() < frames; now++) {
-    CHECK(now < frames * 3 + 1000);
-    for (int side : {0, 1}) {
-      Session &session = sessions[side];
-      while (const auto packet = links[1 - side].arrival(now)) CHECK(!session.receive(*packet));
-      if (session.frame() < frames) (void)session.advance(mashing(side, session.frame()));
-      else session.settle();
-
-      const sim::Packet packet = session.packet();
-      largest_packet = std::max(largest_packet, packet.size());
-      links[side].send(now, packet);
-    }
+  while (one.session.confirmed_frames() < frames || two.session.confirmed_frames() < frames) {
+    CHECK(match.now < frames * 3 + 1000);
+    match.tick();
   }
   const std::chrono::duration<double, std::micro> taken = std::chrono::steady_clock::now() - start;
 
-  Ballast no_lag(snapshot_size);
+  Ballast no_lag;
   for (std::int64_t frame = 0; frame < frames; frame++) {
-    const std::int64_t given = frame - input_delay;
-    no_lag.step(frame, given < 0 ? Inputs{} : Inputs{mashing(0, given), mashing(1, given)}, false);
+    no_lag.step(frame, setup.inputs_on(frame), false);
   }
-  CHECK(games[0].hash == no_lag.hash && games[1].hash == no_lag.hash);
-  CHECK(!sessions[0].drift() && !sessions[1].drift());
+
+  for (const auto &machine : match.machines) {
+    CHECK(machine.game.hash == no_lag.hash && !machine.session.drift() && machine.refused.empty());
+  }
+
+  const std::size_t largest_packet = std::max(match.links[0].longest_sent, match.links[1].longest_sent);
   CHECK(largest_packet <= max_packet_size);
   std::printf("%8lld frames, %7zu-byte snapshots, max_rollback %3d: %7.1f us a tick, packets to %zu bytes\n",
-              static_cast<long long>(frames), snapshot_size, max_rollback, taken.count() / now / 2,
-              largest_packet);
+              static_cast<long long>(frames), snapshot_size, max_rollback,
+              taken.count() / match.now / 2, largest_packet);
 }
 
 // The bytes that this thread has from glibc's malloc, which the library uses too.
@@ -170,7 +169,7 @@ sim::Packet with_right_checksum(sim::Packet datagram) {
 }
 
 void the_largest_datagrams_of_junk_are_refused() {
-  Ballast game(16);
+  Ballast game;
   Session session({9, Player::one}, game);
   CHECK(with_right_checksum(session.packet()) == session.packet());
   for (int byte = 0; byte < 256; byte++) {
@@ -188,11 +187,11 @@ void the_largest_datagrams_of_junk_are_refused() {
 
 int main() {
   constexpr std::int64_t minute = 60 * 60;
-  play(8 * 60 * minute, 64, 8, 4);
-  play(minute, 64 << 10, 8, 4);
-  play(minute / 6, 1 << 20, 8, 4);
-  play(minute, 4 << 10, 120, 130);
-  play(minute, 4 << 10, 120, 140, 10);
+  time_a_match(8 * 60 * minute, 64, 8, 4);
+  time_a_match(minute, 64 << 10, 8, 4);
+  time_a_match(minute / 6, 1 << 20, 8, 4);
+  time_a_match(minute, 4 << 10, 120, 130);
+  time_a_match(minute, 4 << 10, 120, 140, 10);
   memory_is_bounded_and_given_back();
   a_rehearsal_holds_one_snapshot_for_each_frame_of_its_depth();
   fingerprints_never_pile_up();
