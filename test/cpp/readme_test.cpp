@@ -81,77 +81,65 @@ struct Socket {
 
 namespace {
 
-// Plays the comeback, and expects both sides to announce the ending that it has with no lag. But if
-// they drift by checkpoint 160, which covers the last blow, then both have to void the match.
-std::array<Screen, 2> play_the_comeback(sim::Conditions from_one, sim::Conditions from_two,
-                                        std::int64_t drifts_at = INT64_MAX) {
-  const sim::Setup setup = duel::comeback_over(from_one, from_two);
-  std::array screens = {Screen{setup.sides[0]}, Screen{setup.sides[1], drifts_at}};
-  sim::Link links[] = {{from_one, 1}, {from_two, 2}};
+using duel::comeback_over;
+
+// How a match differs from one between two sound copies of the example.
+struct Twist {
+  std::int64_t two_drifts_at = INT64_MAX;
+  std::optional<int> plain_side = {};  // This side has an engine that offers no fingerprints instead.
+};
+
+void play_a_plain_engine(Socket &socket, const sim::Setup &setup, int at) {
+  sim::Machine<duel::PlainEngine> machine(setup, at);
+  while (socket.next_tick()) machine.tick(socket.now, socket.incoming, socket.outgoing);
+  CHECK(machine.session.confirmed_frames() >= machine.game.state.frames);
+}
+
+// Plays the comeback, and expects the example to announce the ending that it has with no lag. But if
+// the games drift by checkpoint 160, which covers the last blow, then it has to void the match.
+std::array<Screen, 2> play_the_comeback(const sim::Setup &setup, Twist twist = {}) {
+  std::array screens = {Screen{setup.sides[0]}, Screen{setup.sides[1], twist.two_drifts_at}};
+  sim::Link links[] = {{setup.sides[0].link, 1}, {setup.sides[1].link, 2}};
   std::binary_semaphore turns[] = {std::binary_semaphore(1), std::binary_semaphore(0)};
-  const auto play_side = [&](int side) {
-    screen = &screens[side];
-    Socket socket = {links[1 - side], links[side], turns[side], turns[1 - side]};
-    play(socket, 7, static_cast<rollback::Player>(side));
+  const auto play_side = [&](int at) {
+    Socket socket = {links[1 - at], links[at], turns[at], turns[1 - at]};
+    if (at == twist.plain_side) return play_a_plain_engine(socket, setup, at);
+
+    screen = &screens[at];
+    play(socket, setup.seed, static_cast<rollback::Player>(at));
+    CHECK(screen->is_void == (twist.two_drifts_at <= 160));
+    if (screen->is_void) CHECK(!screen->announced);
+    else CHECK(screen->announced == duel::fight_with_no_lag(setup).back());
+    CHECK(screen->draws == ticks && screen->strays == 0);
   };
 
   std::thread two(play_side, 1);
   play_side(0);
   two.join();
-
-  for (const Screen &seen : screens) {
-    CHECK(seen.is_void == (drifts_at <= 160));
-    if (seen.is_void) CHECK(!seen.announced);
-    else CHECK(seen.announced == duel::fight_with_no_lag(setup).back());
-    CHECK(seen.draws == ticks && seen.strays == 0);
-  }
   return screens;
 }
 
-// Plays the example against an engine that offers no fingerprints, and expects it to announce the
-// ending that the duel has with no lag.
-Screen play_against_a_plain_engine(const sim::Setup &setup, int side) {
-  Screen seen = {setup.sides[side]};
-  screen = &seen;
-  sim::Link links[] = {{setup.sides[0].link, 1}, {setup.sides[1].link, 2}};
-  std::binary_semaphore turns[] = {std::binary_semaphore(1), std::binary_semaphore(0)};
-  std::thread opponent([&, other = 1 - side] {
-    sim::Machine<duel::PlainEngine> machine(setup, other);
-    Socket clock = {links[side], links[other], turns[other], turns[side]};
-    while (clock.next_tick()) machine.tick(clock.now, clock.incoming, clock.outgoing);
-    CHECK(machine.session.confirmed_frames() >= machine.game.state.frames);
-  });
-
-  Socket socket = {links[1 - side], links[side], turns[side], turns[1 - side]};
-  play(socket, setup.seed, static_cast<rollback::Player>(side));
-  opponent.join();
-
-  CHECK(seen.announced == duel::fight_with_no_lag(setup).back());
-  CHECK(!seen.is_void && seen.draws == ticks && seen.strays == 0);
-  return seen;
-}
-
 void the_true_winner_is_named_though_the_other_engine_has_no_fingerprints() {
-  CHECK(play_against_a_plain_engine(duel::comeback_over({.lag = 5}), 0).endings_undone > 0);
+  CHECK(play_the_comeback(comeback_over({.lag = 5}), {.plain_side = 1})[0].endings_undone > 0);
 }
 
 void so_it_is_on_either_side_of_any_link() {
   std::mt19937 random(1);
   const auto below = [&](int limit) { return static_cast<int>(random() % limit); };
   for (unsigned seed = 0; seed < 60; seed++) {
-    sim::Setup setup = duel::comeback_over({});
+    sim::Setup setup = comeback_over({});
     setup.seed = seed;
     for (sim::Side &side : setup.sides) {
       const int outage_from = below(200);
       side.link = {below(10), below(5), below(50), below(30), outage_from, outage_from + below(60)};
     }
-    play_against_a_plain_engine(setup, seed % 2);
+    play_the_comeback(setup, {.plain_side = 1 - seed % 2});
   }
 }
 
 void a_win_on_a_wrong_guess_is_never_announced() {
   for (int lag = 1; lag <= 7; lag++) {
-    const auto screens = play_the_comeback({.lag = lag}, {.lag = lag});
+    const auto screens = play_the_comeback(comeback_over({.lag = lag}));
     CHECK(screens[0].waits == 0 && screens[1].waits == 0);
     if (lag >= 5) CHECK(screens[0].endings_undone > 0);
   }
@@ -164,9 +152,9 @@ void an_outage_is_shown_and_waited_out() {
     sim::Conditions down = up;
     down.outage_from = from;
     down.outage_until = from + 60;
-    play_the_comeback(down, up);
-    play_the_comeback(up, down);
-    const auto screens = play_the_comeback(down, down);
+    play_the_comeback(comeback_over(down, up));
+    play_the_comeback(comeback_over(up, down));
+    const auto screens = play_the_comeback(comeback_over(down, down));
     if (from < 100) CHECK(screens[0].waits > 40 && screens[1].waits > 40);
   }
 }
@@ -175,7 +163,7 @@ void drift_voids_the_match_unless_the_last_blow_was_agreed() {
   for (const int checkpoint : {10, 90, 150, 160, 170}) {
     for (int lag = 1; lag <= 12; lag++) {
       const sim::Conditions bad = {.lag = lag, .jitter = 3, .percent_lost = 50};
-      play_the_comeback(bad, bad, checkpoint);
+      play_the_comeback(comeback_over(bad), {.two_drifts_at = checkpoint});
     }
   }
 }
