@@ -2,6 +2,7 @@
 // It reads README.md, so run it in the package's folder.
 #include <fstream>
 #include <map>
+#include <numeric>
 #include <random>
 #include <string>
 
@@ -81,6 +82,33 @@ void easing_resumes_once_the_link_is_steady() {
     CHECK(waits_between(match, tick, tick + 1) == 0);
     CHECK(std::abs(match.machines[0].guesses() - match.machines[1].guesses()) <= 2);
   }
+}
+
+std::vector<int> ticks_from(int first, int last) {
+  std::vector<int> ticks(last - first + 1);
+  std::iota(ticks.begin(), ticks.end(), first);
+  return ticks;
+}
+
+void a_single_hold_up_holds_easing_back_until_it_is_forgotten() {
+  const HoldUp once = [](int made) { return made < 120 ? every_two_seconds(made) : 0; };
+  CounterMatch match(between({steady}, {.link = {.lag = 3, .hold_up = once}}));
+  play_until(match, 1200);
+
+  const auto &[one, two] = match.machines;
+  CHECK(one.stalls == ticks_from(120, 122) && one.easings.empty());
+  CHECK(two.stalls.empty() && two.easings == (std::vector{610, 627}));
+  CHECK(one.guesses() == 2 && two.guesses() == 4);
+}
+
+void a_frozen_game_is_waited_for_and_then_eased_toward() {
+  CounterMatch match(between({steady}, {.link = steady, .frozen_from = 600, .frozen_until = 660}));
+  play_until(match, 1200);
+
+  const auto &[one, two] = match.machines;
+  CHECK(one.stalls == ticks_from(608, 662) && one.easings == (std::vector{672, 683, 694, 713}));
+  CHECK(two.stalls.empty() && two.easings.empty());
+  CHECK(one.guesses() == 4 && two.guesses() == 2);
 }
 
 // Holds up the packets of `length` ticks in every `period`.
@@ -167,6 +195,22 @@ void each_advised_delay_spares_both_players_however_late_one_starts() {
   }
 }
 
+void a_frame_less_has_the_side_in_front_rewound_by_one_frame_on_every_tick() {
+  const Side side = {.link = steady, .input_delay = 3};
+  Setup setup = between(side, side);
+  setup.sides[1].in_lobby_until = 1;
+  CounterMatch match(setup);
+  play_until(match, 4);
+
+  auto &[one, two] = match.machines;
+  for (int tick = 4; tick < 1200; tick++) {
+    one.game.restores = one.game.steps = two.game.restores = two.game.steps = 0;
+    CHECK(waits_between(match, tick, tick + 1) == 0);
+    CHECK(one.game.restores == 1 && one.game.steps == 2);
+    CHECK(two.game.restores == 0 && two.game.steps == 1);
+  }
+}
+
 }  // namespace
 
 int main() {
@@ -174,8 +218,11 @@ int main() {
   nor_do_packets_that_are_lost_when_the_limits_differ();
   jitter_seldom_costs_a_tick();
   easing_resumes_once_the_link_is_steady();
+  a_single_hold_up_holds_easing_back_until_it_is_forgotten();
+  a_frozen_game_is_waited_for_and_then_eased_toward();
   any_hold_up_that_the_limits_have_room_for_soon_costs_no_tick();
   a_slower_clock_is_helped_without_being_pushed_past_its_limit();
   each_advised_delay_spares_both_players_however_late_one_starts();
+  a_frame_less_has_the_side_in_front_rewound_by_one_frame_on_every_tick();
   std::puts("pace_test: passed");
 }
