@@ -1,12 +1,12 @@
 // Rehearses sound engines and broken ones.
 #include <climits>
-#include <stdexcept>
 #include <string>
 
 #include "check.hpp"
 #include "counter.hpp"
 #include "online.hpp"
 #include "spy.hpp"
+#include "thrown.hpp"
 
 using namespace rollback;
 
@@ -103,22 +103,16 @@ void a_cycle_is_missed_at_the_depths_that_it_divides_and_found_at_depth_1() {
   }
 }
 
-bool is_accepted(int depth, Game &&game) {
-  try {
-    Rehearsal rehearsal(depth, game);
-    return true;
-  } catch (const std::invalid_argument &) {
-    return false;
-  }
-}
-
 void a_bad_depth_or_a_game_without_fingerprints_throws() {
   std::vector<int> depths = {INT_MIN, 1 << 16, INT_MAX};
   for (int depth = -260; depth <= 260; depth++) depths.push_back(depth);
 
   for (const int depth : depths) {
-    CHECK(is_accepted(depth, Counter()) == (1 <= depth && depth <= 120));
-    CHECK(!is_accepted(depth, PlainCounter()));
+    const bool is_in_range = 1 <= depth && depth <= 120;
+    const char *const bad_depth = "rollback: depth has to be from 1 to 120";
+    CHECK(thrown_by_making<Rehearsal>(depth, Counter()) == (is_in_range ? "" : bad_depth));
+    CHECK(thrown_by_making<Rehearsal>(depth, PlainCounter()) ==
+          (is_in_range ? "rollback: a Rehearsal needs a FingerprintedGame" : bad_depth));
   }
 }
 

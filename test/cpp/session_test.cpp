@@ -3,7 +3,6 @@
 #include <deque>
 #include <functional>
 #include <random>
-#include <stdexcept>
 #include <thread>
 #include <utility>
 
@@ -13,6 +12,7 @@
 #include "pair.hpp"
 #include "rollback.hpp"
 #include "spy.hpp"
+#include "thrown.hpp"
 
 using namespace rollback;
 using Bytes = std::vector<std::uint8_t>;
@@ -132,32 +132,20 @@ void every_bit_of_a_match_id_counts() {
   }
 }
 
-bool is_accepted(int max_rollback, Player player = Player::one, int input_delay = 0) {
-  Tape game;
-  try {
-    Session session({1, player, max_rollback, input_delay}, game);
-    return true;
-  } catch (const std::invalid_argument &) {
-    return false;
-  }
-}
-
-void a_bad_config_throws() {
-  CHECK(!is_accepted(0) && is_accepted(1) && is_accepted(120) && !is_accepted(121));
-  CHECK(!is_accepted(8, static_cast<Player>(2)));
-  CHECK(!is_accepted(8, Player::one, -1) && is_accepted(8, Player::one, 0));
-  CHECK(is_accepted(8, Player::one, 10) && !is_accepted(8, Player::one, 11));
-}
-
 // The library's own types are narrower than an int, and it aborts on a value that isn't of them.
 void a_config_is_accepted_exactly_when_it_is_valid() {
   std::vector<int> numbers = {INT_MIN, 1 << 16, INT_MAX};
   for (int number = -260; number <= 260; number++) numbers.push_back(number);
 
   for (const int number : numbers) {
-    CHECK(is_accepted(number) == (1 <= number && number <= 120));
-    CHECK(is_accepted(8, static_cast<Player>(number)) == (number == 0 || number == 1));
-    CHECK(is_accepted(1, Player::two, number) == (0 <= number && number <= 10));
+    CHECK(thrown_by_making<Session>(Config{1, Player::one, number}, Tape()) ==
+          (1 <= number && number <= 120 ? "" : "rollback: max_rollback has to be from 1 to 120"));
+    CHECK(thrown_by_making<Session>(Config{1, static_cast<Player>(number)}, Tape()) ==
+          (number == 0 || number == 1 ? "" : "rollback: player has to be Player::one or Player::two"));
+    for (const Config config : {Config{1, Player::one, 8, number}, Config{1, Player::two, 1, number}}) {
+      CHECK(thrown_by_making<Session>(config, Tape()) ==
+            (0 <= number && number <= 10 ? "" : "rollback: input_delay has to be from 0 to 10"));
+    }
   }
 }
 
@@ -323,7 +311,6 @@ int main() {
   a_restart_in_another_process_is_noticed();
   every_bit_of_a_match_id_counts();
   a_config_is_accepted_exactly_when_it_is_valid();
-  a_bad_config_throws();
   a_game_may_drive_another_session();
   a_game_that_calls_its_own_session_aborts();
   a_game_that_calls_its_own_rehearsal_aborts();
