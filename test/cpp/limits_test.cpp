@@ -113,6 +113,23 @@ void memory_is_bounded_and_given_back() {
   CHECK(heap_in_use() - before <= allowance);
 }
 
+void a_session_that_is_calling_nothing_is_freed_even_from_the_step_of_another_match() {
+  constexpr int snapshot_size = 32 << 10, allowance = snapshot_size - 1;
+  Pair other_match;
+  Ballast game(snapshot_size);
+  const std::int64_t before = heap_in_use();
+  std::optional<Session> session(std::in_place, Config{9, Player::one}, game);
+  play_until(*session, 8, 1);
+  CHECK(session->confirmed_frames() == 0 && heap_in_use() - before >= 8 * snapshot_size);
+
+  other_match.one_game.on(Call::step, [&] { session.reset(); });
+  other_match.advance(1, 2);
+  CHECK(!session && heap_in_use() - before <= allowance);
+
+  other_match.play_with_swaps(30);
+  CHECK(other_match.one.agreed_frames() == 30 && other_match.one_game.count == 90);
+}
+
 void a_rehearsal_holds_one_snapshot_for_each_frame_of_its_depth() {
   constexpr int snapshot_size = 32 << 10, allowance = snapshot_size - 1;
   const std::int64_t before = heap_in_use();
@@ -193,6 +210,7 @@ int main() {
   time_a_match(minute, 4 << 10, 120, 130);
   time_a_match(minute, 4 << 10, 120, 140, 10);
   memory_is_bounded_and_given_back();
+  a_session_that_is_calling_nothing_is_freed_even_from_the_step_of_another_match();
   a_rehearsal_holds_one_snapshot_for_each_frame_of_its_depth();
   fingerprints_never_pile_up();
   the_largest_datagrams_of_junk_are_refused();

@@ -4,6 +4,8 @@
 
 #include "check.hpp"
 #include "counter.hpp"
+#include "fiber.hpp"
+#include "fork.hpp"
 #include "online.hpp"
 #include "spy.hpp"
 #include "thrown.hpp"
@@ -103,6 +105,39 @@ void a_cycle_is_missed_at_the_depths_that_it_divides_and_found_at_depth_1() {
   }
 }
 
+// Five calls to a rehearsal, on a fiber that yields in every step.
+struct YieldingRehearsal {
+  Inputs inputs;
+  Spy<Counter> game = {};
+  Rehearsal rehearsal{3, game};
+  Fiber fiber{[this] {
+    game.on(Call::step, [this] { fiber.yield(); });
+    for (int call = 0; call < 5; call++) CHECK(!rehearsal.advance(inputs));
+  }};
+};
+
+void two_rehearsals_may_take_turns_in_their_steps() {
+  YieldingRehearsal first = {{1, 2}}, second = {{8, 9}};
+  while (!first.fiber.is_done() || !second.fiber.is_done()) {
+    first.fiber.resume();
+    second.fiber.resume();
+    CHECK(first.fiber.is_done() == second.fiber.is_done());
+  }
+
+  CHECK(first.game.steps == 17 && second.game.steps == 17);
+  CHECK(first.game.count == 15 && second.game.count == 85);
+}
+
+void calling_one_while_its_step_has_yielded_aborts() {
+  const Ending ending = run_in_a_fork([] {
+    YieldingRehearsal first = {{1, 2}}, second = {{8, 9}};
+    first.fiber.resume();
+    second.fiber.resume();
+    (void)first.rehearsal.advance({1, 2});
+  });
+  CHECK(ending.is_abort("rollback: a Game called the Rehearsal that was calling it\n"));
+}
+
 void a_bad_depth_or_a_game_without_fingerprints_throws() {
   std::vector<int> depths = {INT_MIN, 1 << 16, INT_MAX};
   for (int depth = -260; depth <= 260; depth++) depths.push_back(depth);
@@ -123,6 +158,8 @@ int main() {
   the_duel_rehearses_to_its_end();
   a_field_that_the_snapshot_leaves_out_is_found();
   a_cycle_is_missed_at_the_depths_that_it_divides_and_found_at_depth_1();
+  two_rehearsals_may_take_turns_in_their_steps();
+  calling_one_while_its_step_has_yielded_aborts();
   a_bad_depth_or_a_game_without_fingerprints_throws();
   std::puts("rehearsal_test: passed");
 }
