@@ -1,4 +1,4 @@
-import ./recorder { Recorder, fingerprint_of }
+import ./test/recorder { Recorder, fingerprint_of }
 
 with Engine = Recorder {}
 

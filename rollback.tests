@@ -2,36 +2,8 @@ import bytes
 import crc
 import random
 import ./input_log
-import ./recorder { Recorder, fingerprint_of }
-
-// One machine. `pressed` has what its player holds on each frame, as far as that's settled.
-data Side { session: Session, engine: Recorder = Recorder {}, pressed: List<Buttons> = [] }
-
-fn side(
-  player: Player,
-  max_rollback: MaxRollback = 8,
-  offers_fingerprints: Bool = false,
-  input_delay: InputDelay = 0,
-) -> Side {
-  config = Config { match_id: 7, player, max_rollback, offers_fingerprints, input_delay }
-  Side { session: Session.new(config), pressed: List.filled(input_delay, u32(0)) }
-}
-
-fn pair(limits: [MaxRollback; 2], delays: [InputDelay; 2]) -> [Side; 2] {
-  [side(:one, limits[0], input_delay: delays[0]), side(:two, limits[1], input_delay: delays[1])]
-}
-
-fn Side.advance(edit self, buttons: Buttons) -> Progress {
-  progress = with Engine = edit @engine { @session.advance(buttons) }
-  if progress is :advanced { @pressed.push(buttons) }
-  progress
-}
-
-fn Side.settle(edit self) -> Size {
-  with Engine = edit @engine { @session.settle() }
-}
-
-fn Side.hear(edit self, other: Side) { @session.receive(other.session.packet()) }
+import ./test/recorder { fingerprint_of }
+import ./test/sides { Side, opening, pair, side, swap_packets }
 
 test "one packet makes up for all that were lost" {
   var ann = side(:one), bo = side(:two)
@@ -163,16 +135,6 @@ test "a packet fits with every part at its widest" {
 }
 
 // ## Damage
-
-// Each side has played four frames, and no packet has been delivered.
-fn opening() -> (Side, Side) {
-  var ann = side(:one), bo = side(:two)
-  for _ in 0..4 {
-    expect ann.advance(1) == :advanced and bo.advance(2) == :advanced
-  }
-
-  (ann, bo)
-}
 
 fn expect_each_flip_refused(edit session: Session, datagram: [u8]) {
   for bit in 0..datagram.size * 8 {
@@ -405,19 +367,6 @@ test "however the games restart, neither mixes the inputs of two runs" (events: 
 }
 
 // ## Fingerprints
-
-// Both make a packet, each accepts the other's, and both settle.
-fn swap_packets(edit ann: Side, edit bo: Side) {
-  from_ann = ann.session.packet()
-  ann.hear(bo)
-  bo.session.receive(from_ann)
-  _ = ann.settle()
-  _ = bo.settle()
-}
-
-fn Side.play_until(edit self, frame: Int, buttons: Buttons) {
-  while @session.frame() < frame { expect @advance(buttons) != :too_far_ahead }
-}
 
 // Each side has played 25 frames, and no packet has been delivered.
 fn past_two_checkpoints(ann_offers: Bool = true, bo_offers: Bool = true) -> (Side, Side) {

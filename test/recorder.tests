@@ -3,7 +3,7 @@
 
 import bytes
 import crc
-import ./fight { Engine, Inputs }
+import /fight { Engine, Inputs }
 
 pub data Recorder {
   played: List<(u32, u32)> = [],
