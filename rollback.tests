@@ -4,6 +4,7 @@ import random
 import ./input_log
 import ./test/recorder { fingerprint_of }
 import ./test/sides { Side, opening, pair, side, swap_packets }
+import ./test/timed_match { Setup, TimedMatch }
 
 test "one packet makes up for all that were lost" {
   var ann = side(:one), bo = side(:two)
@@ -493,6 +494,34 @@ test "a delay may be longer than the limit on guesses, and lets the other side p
   expect bo.advance(2) == :too_far_ahead and bo.session.confirmed_frames() == 11
 }
 
+test "a delay that covers the lag costs three snapshots in all, and no rewind" {
+  var game =
+    TimedMatch(Setup { lag: 3, limits: [8, 8], input_delays: [3, 3], has_new_buttons: true })
+  game.play_until(600)
+  expect game.easings == [0, 0] and game.stalls == [0, 0]
+  for one in game.sides { expect one.engine.restores == 0 and one.engine.saves == 3 }
+}
+
+test "a delay that doesn't cover the lag makes each rewind that much shorter" {
+  (delay, depth): (InputDelay, Int) = each((3, 1), (0, 4))
+  var game = TimedMatch(Setup {
+    lag: 4,
+    limits: [8, 8],
+    input_delays: [delay, delay],
+    has_new_buttons: true,
+  })
+
+  for tick in 0..600 {
+    game.play_until(tick + 1)
+    rewinds = max(tick - 3, 0)
+    for one in game.sides {
+      expect one.engine.restores == rewinds and one.engine.replays.size == rewinds * depth
+    }
+  }
+
+  for one in game.sides { expect one.engine.restores == 596 }
+}
+
 test "frame numbers that don't fit the two delays are refused" {
   var ann = side(:one, input_delay: 2), bo = side(:two, input_delay: 3)
   good = Packet { ..bo.session.outgoing(), received: 2, inputs: List.filled(2 + 120 + 3, u32(0)) }
@@ -643,202 +672,4 @@ test "so does a fight that's long enough to wrap the logs" {
   }
 
   expect expect_one_fight(events, [6, 4], each([0, 0], [10, 1])) > input_log.capacity * 2
-}
-
-// ## Keeping in step
-
-data Conditions {
-  // A packet takes `delay` ticks, and up to `jitter` more.
-  delay: Int,
-  jitter: Int = 0,
-  percent_lost: Int = 0,
-  // Player two starts this many ticks late, and then misses one tick in every `slow_every`.
-  late_start: Int = 0,
-  slow_every: Int? = none,
-  // Each player's `max_rollback`.
-  limits: [MaxRollback; 2] = [30, 30],
-  input_delays: [InputDelay; 2] = [0, 0],
-  // Whether they trade packets before the first tick.
-  swaps_first: Bool = false,
-  // Waits in the first this many ticks aren't counted.
-  warm_up: Int = 0,
-}
-
-// `gap` is how many frames player one ended in front, and the rest count each player's waits.
-data Pace { gap: Int, easings: [Int; 2], stalls: [Int; 2] }
-
-fn pace_under(conditions: Conditions, ticks: Int, seed: Int = 1) -> Pace {
-  var rng = random.new(seed)
-  var sides = pair(conditions.limits, conditions.input_delays)
-  if conditions.swaps_first { swap_packets(edit sides[0], edit sides[1]) }
-  var in_flight = List<(Int, Int, List<u8>)>(), easings = [0, 0], stalls = [0, 0]
-  for tick in 0..ticks {
-    if tick == conditions.warm_up {
-      easings = [0, 0]
-      stalls = [0, 0]
-    }
-
-    for at in 0..2 {
-      is_slow_tick = conditions.slow_every is some(period) and tick % period == 0
-      if at == 1 and (tick < conditions.late_start or is_slow_tick) { continue }
-
-      for (due, to, datagram) in in_flight {
-        if to == at and due <= tick { sides[at].session.receive(datagram) }
-      }
-
-      in_flight.retain(((due, to, _)) => to != at or due > tick)
-      match sides[at].advance(0) {
-        :advanced => {}
-        :easing => easings[at] += 1
-        :too_far_ahead => stalls[at] += 1
-      }
-
-      if rng.below(100) < conditions.percent_lost { continue }
-      arrival = tick + conditions.delay + rng.below(conditions.jitter + 1)
-      in_flight.push((arrival, 1 - at, sides[at].session.packet()))
-    }
-  }
-
-  Pace { gap: sides[0].session.frame() - sides[1].session.frame(), easings, stalls }
-}
-
-test "sides that are in step never wait, even on a bad link" {
-  conditions = Conditions { delay: each(1, 5, 15), jitter: each(0, 6), percent_lost: each(0, 25) }
-  expect pace_under(conditions, 400) == Pace { gap: 0, easings: [0, 0], stalls: [0, 0] }
-}
-
-test "a side that starts early eases back to within a frame, and the other never waits" {
-  pace = pace_under(Conditions { delay: each(1, 5, 10), late_start: each(3, 12, 60) }, 500)
-  expect pace.gap.abs() <= 1
-  expect pace.easings[1] == 0 and pace.stalls[1] == 0
-}
-
-test "a faster clock is eased before it has to stall" {
-  conditions = Conditions { delay: 4, jitter: 3, percent_lost: 10, slow_every: each(20, 100) }
-  pace = pace_under(conditions, 800)
-  expect 0 <= pace.gap <= 3
-  expect pace.easings[1] == 0 and pace.stalls == [0, 0]
-}
-
-test "a side that's far in front pauses after every tenth frame, and no sooner" {
-  var ann = side(:one, max_lead), bo = side(:two, max_lead), paused_at = List<Int>()
-  for _ in 0..100 { _ = ann.advance(0) }
-  for _ in 0..100 {
-    bo.hear(ann)
-    _ = bo.advance(0)
-    ann.hear(bo)
-    if ann.advance(0) is :easing { paused_at.push(ann.session.frame()) }
-  }
-
-  expect paused_at.size >= 9
-  for at in 1..paused_at.size { expect paused_at[at] - paused_at[at - 1] == 10 }
-}
-
-test "a gap of one frame is left alone, and a gap of two is eased to one" {
-  delay = each(1, 5, 10)
-  expect pace_under(Conditions { delay, late_start: 1 }, 300)
-    == Pace { gap: 1, easings: [0, 0], stalls: [0, 0] }
-  expect pace_under(Conditions { delay, late_start: 2 }, 300)
-    == Pace { gap: 1, easings: [1, 0], stalls: [0, 0] }
-}
-
-test "a side isn't eased for lag that the other has no room to take over" {
-  // The round trip is 28 frames. Player one can hide 8 of them, and player two the other 20.
-  pace = pace_under(Conditions { delay: 14, limits: [8, 30] }, 600)
-  expect pace == Pace { gap: -6, easings: [0, 0], stalls: [6, 0] }
-}
-
-test "nor does jitter have it push the other past its limit" {
-  limits: [MaxRollback; 2] = each([8, 30], [30, 8])
-  pace = pace_under(Conditions { delay: 12, jitter: 2, limits, warm_up: 600 }, 3600)
-  expect pace.easings == [0, 0] and pace.stalls == [0, 0]
-}
-
-type Ticks = Int where 1 <= it <= 20
-
-test "on a steady link easing ends, and leaves nobody waiting who needn't" (
-  limits: [MaxRollback; 2],
-  delay: Ticks,
-  late_start: Ticks,
-  chosen_delays: [InputDelay; 2],
-) {
-  input_delays = each([0, 0], chosen_delays)
-  pace = pace_under(Conditions { delay, limits, input_delays, late_start, warm_up: 300 }, 400)
-  expect pace.easings == [0, 0]
-
-  // Between them, the two sides have to guess a round trip's worth of frames, less their delays.
-  to_guess = 2 * delay - input_delays[0] - input_delays[1]
-  if limits[0] + limits[1] >= to_guess { expect pace.stalls == [0, 0] }
-
-  // Nor does easing give up early, if both have room to spare.
-  difference_in_leads = 2 * pace.gap + input_delays[0] - input_delays[1]
-  if 2 * min(limits[0], limits[1]) >= to_guess + 4 { expect difference_in_leads.abs() <= 3 }
-}
-
-test "the empty frames of a delay aren't mistaken for news of play" {
-  conditions = Conditions { delay: 25, input_delays: each([1, 1], [10, 10]), swaps_first: true }
-  expect pace_under(conditions, 100) == Pace { gap: 0, easings: [0, 0], stalls: [0, 0] }
-}
-
-// On each tick, each side accepts the packet that the other made `lag` ticks before, is called to
-// play with new buttons, and makes a packet.
-data SteadyLink { sides: [Side; 2], lag: Int, sent: [List<List<u8>>; 2] = [[], []] }
-
-fn SteadyLink.tick(edit self) -> List<Progress> {
-  now = @sent[0].size
-  var progress = List<Progress>()
-  for at, edit one in @sides {
-    if now >= @lag { one.session.receive(@sent[1 - at][now - @lag]) }
-    progress.push(one.advance(u32(now + 1)))
-    @sent[at].push(one.session.packet())
-  }
-
-  progress
-}
-
-test "a delay that covers the lag costs three snapshots in all, and no rewind" {
-  var link = SteadyLink { sides: pair([8, 8], [3, 3]), lag: 3 }
-  for _ in 0..600 { expect link.tick() == [:advanced, :advanced] }
-  for one in link.sides { expect one.engine.restores == 0 and one.engine.saves == 3 }
-}
-
-test "a delay that doesn't cover the lag makes each rewind that much shorter" {
-  (delay, depth): (InputDelay, Int) = each((3, 1), (0, 4))
-  var link = SteadyLink { sides: pair([8, 8], [delay, delay]), lag: 4 }
-  for tick in 0..600 {
-    _ = link.tick()
-    rewinds = max(tick - 3, 0)
-    for one in link.sides {
-      expect one.engine.restores == rewinds and one.engine.replays.size == rewinds * depth
-    }
-  }
-
-  for one in link.sides { expect one.engine.restores == 596 }
-}
-
-test "easing shares one player's delay between both" {
-  var link = SteadyLink { sides: pair([30, 30], [8, 0]), lag: 10 }, easings = 0
-  for tick in 0..600 {
-    progress = link.tick()
-    expect progress[0] != :too_far_ahead and progress[1] == :advanced
-    if progress[0] is :easing { easings += 1 }
-    if tick >= 300 {
-      guesses = link.sides.map(one => one.session.frame() - one.session.confirmed_frames())
-      expect progress[0] == :advanced and (guesses[0] - guesses[1]).abs() <= 2
-    }
-  }
-
-  expect easings > 0
-}
-
-test "silence isn't mistaken for being in front" {
-  var ann = side(:one, 60), bo = side(:two, 60)
-  for _ in 0..20 {
-    expect ann.advance(0) == :advanced and bo.advance(0) == :advanced
-    ann.hear(bo)
-    bo.hear(ann)
-  }
-
-  for _ in 0..60 { expect ann.advance(0) == :advanced }
-  expect ann.advance(0) == :too_far_ahead
 }
