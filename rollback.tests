@@ -79,54 +79,3 @@ test "every bit of a match's id counts" {
   expect ann.receive(stranger.packet()) fails :wrong_match
   expect ann.receive(bo.packet()) succeeds
 }
-
-test "the longest backlog fits in a packet, and is played in full" {
-  var ann = side(:one, max_lead), bo = side(:two, max_lead)
-  while bo.session.frame() < max_lead { _ = bo.advance(0xffff_fff0) }
-  ann.hear(bo)
-  while ann.advance(0xffff_0000 + u32(ann.session.frame())) is not :too_far_ahead {}
-  expect ann.session.outgoing().inputs.size == 2 * max_lead
-  expect ann.session.packet().size <= max_packet_size
-
-  bo.hear(ann)
-  while bo.session.frame() < 2 * max_lead { _ = bo.advance(0xffff_fff0) }
-  expect bo.engine.played == ann.engine.played
-
-  far = 1 << 55
-  largest = Packet {
-    ..ann.session.outgoing(),
-    match_id: u64.max_value(),
-    sender_id: u32.max_value(),
-    receiver_id: u32.max_value(),
-    received: far,
-    first: far,
-    batch: Batch { received: far, first: far, fingerprints: List.filled(24, u32.max_value()) },
-  }
-
-  expect largest.encode().size <= max_packet_size
-}
-
-// The bounds are those that `outgoing` claims.
-test "a packet fits with every part at its widest" {
-  first = each(1 << 55, Size.largest())
-  near = first / 10 + each(-255, 255)
-  batch = each(
-    Batch { received: near, first: near, fingerprints: List.filled(26, u32.max_value()) },
-    Batch { received: 0, first: 0, fingerprints: [] },
-  )
-
-  largest = Packet {
-    match_id: u64.max_value(),
-    sender: each(Player.all),
-    sender_id: u32.max_value(),
-    receiver_id: u32.max_value(),
-    max_rollback: 120,
-    input_delay: 10,
-    received: min(first + each(-255, 255), Size.largest()),
-    first,
-    inputs: List.filled(260, u32.max_value()),
-    batch,
-  }
-
-  expect largest.encode().size <= max_packet_size
-}

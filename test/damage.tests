@@ -4,8 +4,8 @@ import bytes
 import crc
 import /input_log { Buttons }
 import /rollback { Session }
-import /timeline { max_lead }
-import ./sides { opening, side }
+import ./backlog { longest_backlog }
+import ./sides { opening }
 
 fn expect_each_flip_refused(edit session: Session, datagram: [u8]) {
   for bit in 0..datagram.size * 8 {
@@ -25,17 +25,11 @@ test "a packet with any one bit flipped is refused, and the true one is still ac
   expect ann.settle() == 4 and ann.session.confirmed_frames() == 4
 }
 
-test "so is the longest packet, which still fits" {
-  var ann = side(:one, max_lead), bo = side(:two, max_lead)
-  while ann.advance(0) is :advanced {}
-  bo.hear(ann)
-  while bo.advance(0xffff_ffff) is not :too_far_ahead {}
-  expect bo.session.outgoing().inputs == List.filled(240, u32(0xffff_ffff))
-
-  datagram = bo.session.packet()
-  expect datagram.size <= 1200
-  expect_each_flip_refused(edit ann.session, datagram)
-  expect ann.session.receive(datagram) succeeds
+test "so it is with the longest backlog that each input delay allows" {
+  var (ann, bo) = longest_backlog(input_delay: each(0, 10), offers_fingerprints: each(false, true))
+  datagram = ann.session.packet()
+  expect_each_flip_refused(edit bo.session, datagram)
+  expect bo.session.receive(datagram) succeeds
 }
 
 test "part of a packet is refused even with a right checksum" {

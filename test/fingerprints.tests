@@ -2,7 +2,6 @@
 
 import /comparer { Batch }
 import /packet { Packet }
-import /timeline { max_lead }
 import ./recorder { fingerprint_of }
 import ./sides { Side, side, swap_packets }
 
@@ -56,21 +55,4 @@ test "a batch that the other session can't have sent is refused" {
 
   expect ann.session.receive(Packet { ..bo.session.outgoing(), batch }.encode()) fails :impossible
   expect ann.hear(bo) succeeds
-}
-
-test "the longest backlog of fingerprints is accepted, and a longer one is refused" {
-  var ann = side(:one, max_lead, true), bo = side(:two, max_lead, true)
-  ann.play_until(120, 1)
-  bo.hear(ann)
-  bo.play_until(240, 2)
-  ann.hear(bo)
-  ann.play_until(360, 1)
-
-  good = ann.session.outgoing()
-  whole = good.batch else panic("it offers fingerprints")
-  expect good.inputs.size == 240 and whole.fingerprints.size == 24 and whole.received == 12
-  batch =
-    each(Batch { ..whole, received: 11 }, Batch { ..whole, fingerprints: whole.fingerprints[..23] })
-  expect bo.session.receive(Packet { ..good, batch }.encode()) fails :impossible
-  expect bo.hear(ann) succeeds
 }

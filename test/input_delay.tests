@@ -1,8 +1,7 @@
 // A player's buttons count later by their own input delay.
 
-import /comparer { Batch }
 import /packet { Packet }
-import /timeline { InputDelay, max_lead }
+import /timeline { InputDelay }
 import ./sides { side, swap_packets }
 import ./timed_match { Setup, TimedMatch }
 
@@ -99,26 +98,4 @@ test "frame numbers that don't fit the two delays are refused" {
 
   expect ann.session.receive(bad.encode()) fails :impossible
   expect ann.session.receive(good.encode()) succeeds
-}
-
-test "the longest backlog that delays allow is accepted, and a longer one is refused" {
-  var ann = side(:one, max_lead, true, 10), bo = side(:two, max_lead, true, 10)
-  ann.play_until(120, 0xffff_fff1)
-  bo.hear(ann)
-  bo.play_until(250, 2)
-  ann.hear(bo)
-  ann.play_until(380, 0xffff_fff1)
-
-  good = ann.session.outgoing()
-  whole = good.batch else panic("it offers fingerprints")
-  expect good.inputs.size == 260 and whole.fingerprints.size == 26 and whole.received == 13
-  batch =
-    each(Batch { ..whole, received: 12 }, Batch { ..whole, fingerprints: whole.fingerprints[..25] })
-  expect bo.session.receive(Packet { ..good, batch }.encode()) fails :impossible
-
-  expect ann.session.packet().size <= 1200
-  bo.hear(ann)
-  expect bo.settle() == 0 and bo.session.agreed_frames() == 250
-  bo.play_until(260, 2)
-  expect bo.session.agreed_frames() == 260 and bo.engine.played == ann.engine.played[..260]
 }

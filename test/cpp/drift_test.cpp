@@ -56,7 +56,7 @@ void a_difference_that_heals_is_only_seen_if_it_spans_a_checkpoint() {
   check_100_frames({{12, 1}, {15, -1}}, 100, std::nullopt);
 }
 
-void one_packet_brings_the_longest_backlog() {
+void one_packet_brings_the_longest_backlog_with_no_input_delay() {
   Pair<> pair = {.max_rollback = 120};
   pair.two_game.slips[239] = 1;
   play_until(pair.one, 120, 0xffff'ffff);
@@ -172,7 +172,7 @@ int main() {
   a_checkpoint_is_confirmed_then_agreed_then_known_to_be_delivered();
   a_slip_is_reported_at_the_next_checkpoint();
   a_difference_that_heals_is_only_seen_if_it_spans_a_checkpoint();
-  one_packet_brings_the_longest_backlog();
+  one_packet_brings_the_longest_backlog_with_no_input_delay();
   one_swap_shows_that_the_other_game_offers_none();
   a_sound_duel_never_drifts_and_plays_as_it_would_without_fingerprints();
   a_duel_with_a_bad_snapshot_ends_alike_or_is_void_on_both_sides(duel::random_setup);
