@@ -1,5 +1,6 @@
 // The basics of a session. The tests in test/ each take one subject further.
 
+import codec
 import ./test/sides { side }
 
 test "one packet makes up for all that were lost" {
@@ -78,4 +79,22 @@ test "every bit of a match's id counts" {
   stranger = Session.new(Config { match_id: other_id, player: :two, max_rollback: 8 })
   expect ann.receive(stranger.packet()) fails :wrong_match
   expect ann.receive(bo.packet()) succeeds
+}
+
+test "a packet that an earlier build made is still made the same, and is accepted" {
+  recorded = codec.from_hex("656607c00d361b8a81dfc5e008020000450000050509630000401369e093")
+    else panic("it's hex")
+
+  // Only the sender's id differs from one run to the next.
+  var bo = side(:two, offers_fingerprints: true, input_delay: 2)
+  for buttons in [5, 5, 9] { expect bo.advance(u32(buttons)) == :advanced }
+  sender_id = packet.decode(recorded)?.sender_id else panic("it's a packet")
+  expect Packet { ..bo.session.outgoing(), sender_id }.encode() == recorded
+
+  var ann = side(:one, offers_fingerprints: true)
+  ann.play_until(5, 1)
+  expect ann.session.receive(recorded) succeeds
+  expect ann.settle() == 3 and ann.engine.replays == [2, 3, 4]
+  expect ann.engine.played == [(1, 0), (1, 0), (1, 5), (1, 5), (1, 9)]
+  expect ann.session.confirmed_frames() == 5 and not ann.session.peer_lacks_fingerprints()
 }
