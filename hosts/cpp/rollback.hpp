@@ -157,8 +157,6 @@ class Session {
 
  private:
   struct Inner;
-  Inner &inner() const;
-
   std::unique_ptr<Inner> inner_;
 };
 
@@ -180,8 +178,6 @@ class Rehearsal {
 
  private:
   struct Inner;
-  Inner &inner() const;
-
   std::unique_ptr<Inner> inner_;
 };
 
