@@ -4,16 +4,16 @@ import ./test/sides { side, swap_packets }
 import ./test/timed_match { Setup, TimedMatch }
 import ./timeline { InputDelay }
 
-test "a round trip is remembered for 300 frames, and forgotten within 600" {
-  var round_trips = RoundTrips {}
-  for _ in 0..each(0, 1, 298, 299, 300, 450) { round_trips.add(6) }
-  round_trips.add(14)
+test "a sum of leads is remembered for 300 frames, and forgotten within 600" {
+  var sums = RecentSums {}
+  for _ in 0..each(0, 1, 298, 299, 300, 450) { sums.add(6) }
+  sums.add(14)
   for frames in 1..600 {
-    expect round_trips.longest() == 14 or frames > 300
-    round_trips.add(6)
+    expect sums.largest() == 14 or frames > 300
+    sums.add(6)
   }
 
-  expect round_trips.longest() == 6
+  expect sums.largest() == 6
 }
 
 // `gap` is how many frames player one ended in front, and the rest count each player's waits.
