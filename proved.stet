@@ -74,7 +74,7 @@ spec fn is_delayed_truly(side: Side) -> Bool {
 
 // Whether all that the listener has, and all that's on its way, is what the speaker really pressed.
 spec fn is_heard_truly(speaker: Side, listener: Session) -> Bool {
-  (speaker.session.peer_id else listener.id) == listener.id
+  (speaker.session.peer?.id else listener.id) == listener.id
     and speaker.session.delivered <= heard(listener).size <= pressed(speaker.session).size
     and heard(listener) == pressed(speaker.session)[..heard(listener).size]
     and every sent in speaker.sent {
@@ -92,7 +92,7 @@ spec fn is_from(sent: Packet, session: Session) -> Bool {
   sent.match_id == session.match_id
     and sent.sender == session.timeline.player
     and sent.sender_id == session.id
-    and (sent.receiver_id is none or sent.receiver_id == session.peer_id)
+    and (sent.receiver_id is none or sent.receiver_id == session.peer?.id)
     and sent.first <= session.delivered
     and sent.received <= heard(session).size
     and sent.input_delay == delay(session)
@@ -110,7 +110,7 @@ spec fn heard_fingerprints(session: Session) -> [Fingerprint] { session.comparer
 spec fn are_fingerprints_heard_truly(speaker: Side, listener: Session) -> Bool {
   count = heard_fingerprints(listener).size
   offers = speaker.session.timeline.offers_fingerprints
-  (listener.peer_offers else offers) == offers
+  (listener.peer?.offers_fingerprints else offers) == offers
     and speaker.session.comparer.delivered <= count <= own_fingerprints(speaker.session).size
     and heard_fingerprints(listener) == own_fingerprints(speaker.session)[..count]
     and (not (offers and listener.timeline.offers_fingerprints)
@@ -389,8 +389,8 @@ pub type Audience { listener: Session, run: Side, has_accepted_run: Bool = false
     heard(@listener).size <= pressed(@run.session).size
       and heard(@listener) == pressed(@run.session)[..heard(@listener).size]
   }
-  claim @has_accepted_run == (@listener.peer_id == @run.session.id)
-  claim if @listener.peer_id is none { heard(@listener).size == 0 }
+  claim @has_accepted_run == (@listener.peer?.id == @run.session.id)
+  claim if @listener.peer is none { heard(@listener).size == 0 }
   claim every sent in @run.sent {
     packet.spells(sent.datagram, sent.packet) and is_from(sent.packet, @run.session)
   }

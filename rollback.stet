@@ -60,25 +60,26 @@ pub type BadPacket =
   // What it says of frames or fingerprints can't have come from this match's other session.
   | impossible
 
+// The other player's session, as the first packet that was accepted from it said.
+pub data Peer { id: SessionId, offers_fingerprints: Bool }
+
 // One side of a match.
 pub type Session {
   pub readonly match_id: u64,
   pub readonly id: SessionId,
-  // The other player's session that this one is tied to, which is the first that it accepted.
-  pub readonly peer_id: SessionId? = none,
+  // The session that this one is tied to, once it has accepted a packet.
+  pub readonly peer: Peer? = none,
   pub readonly timeline: Timeline,
   // How many local inputs the other side is known to have.
   pub readonly delivered: Size = 0,
   pacer: Pacer = Pacer.new(),
-  // Whether the other engine offers fingerprints, as the first packet that was accepted said.
-  pub readonly peer_offers: Bool? = none,
   pub readonly comparer: Comparer = Comparer.new(),
 }
   claim @timeline.fight.frame + @timeline.input_delay == @timeline.local.size
   claim @delivered <= @timeline.local.size
   // This keeps the inputs that are still to be delivered inside the log.
   claim @timeline.remote.size <= @delivered + max_reach
-  claim if @peer_offers is none { @timeline.remote.size == 0 }
+  claim if @peer is none { @timeline.remote.size == 0 }
   claim @comparer.delivered <= @timeline.fingerprints.size
   // A fingerprint never comes ahead of either player's inputs.
   claim @comparer.remote.size * 10 <= min(@timeline.local.size, @timeline.remote.size)
@@ -106,7 +107,7 @@ pub type Session {
   // What was chosen at the start never changes.
   claim every method { @config() == old @config() and @id == old @id }
   // A tie is for good.
-  claim every method { old @peer_id is none or @peer_id == old @peer_id }
+  claim every method { old @peer is none or @peer == old @peer }
 
 spec fn Session.config(self) -> Config {
   Config {
@@ -123,7 +124,7 @@ spec fn Session.earliest_pause(self) -> Int { @frame() + @pacer.countdown }
 
 // Begins a match. The engine must be at frame 0, in the same state on both sides.
 export fn Session.new(config: Config) -> Session {
-  claim result.config() == config and result.frame() == 0 and result.peer_id is none
+  claim result.config() == config and result.frame() == 0 and result.peer is none
   claim result.timeline.local.all == List.filled(config.input_delay, u32(0))
 
   // Unlike Random.below, this is promised to differ in two processes that were forked from one.
@@ -157,7 +158,7 @@ export fn Session.delivered_checkpoint(self) -> Size { @comparer.delivered * che
 
 // Returns whether the other engine is known to offer no fingerprints, which any accepted packet
 // tells.
-export fn Session.peer_lacks_fingerprints(self) -> Bool { @peer_offers == false }
+export fn Session.peer_lacks_fingerprints(self) -> Bool { @peer?.offers_fingerprints == false }
 
 // Whether both engines offer fingerprints, for all that this side knows.
 pub fn Session.is_comparing(self) -> Bool {
@@ -284,7 +285,7 @@ pub fn Session.outgoing(self) -> Packet {
     match_id: @match_id,
     sender: @timeline.player,
     sender_id: @id,
-    receiver_id: @peer_id,
+    receiver_id: @peer?.id,
     max_rollback: @timeline.max_rollback,
     input_delay: @timeline.input_delay,
     received: @timeline.remote.size,
@@ -309,12 +310,12 @@ export fn Session.receive(edit self, datagram: [u8]) fails BadPacket {
     none => fails :malformed
     some(sent) if sent.match_id != @match_id => fails :wrong_match
     some(sent) if sent.sender == @timeline.player => fails :wrong_player
-    some(sent) if old @peer_id is some(id) and sent.sender_id != id => fails :restarted
+    some(sent) if old @peer is some(peer) and sent.sender_id != peer.id => fails :restarted
     some(sent) if sent.receiver_id is some(id) and id != @id => fails :restarted
     some(sent) if not (old self).could_be_sent(sent) => fails :impossible
     some(sent) if not (old self).could_have_batch(sent) => fails :impossible
-    some(sent) =>
-      succeeds and @peer_id == sent.sender_id and @peer_offers == (sent.batch is not none)
+    some(sent) => succeeds
+      and @peer == Peer { id: sent.sender_id, offers_fingerprints: sent.batch is not none }
   }
 
   // A late or repeated packet's lead is out of date, so it has no say in easing.
@@ -325,8 +326,7 @@ export fn Session.receive(edit self, datagram: [u8]) fails BadPacket {
 
   incoming = packet.decode(datagram) else fail :malformed
   if @refusal(incoming) is some(reason) { fail reason }
-  @peer_id = incoming.sender_id
-  @peer_offers = incoming.batch is not none
+  @peer = Peer { id: incoming.sender_id, offers_fingerprints: incoming.batch is not none }
 
   // Until the other side has heard of a frame that this one played, its lead doesn't include the
   // whole lag. The empty inputs of a delay may have gone out long before.
@@ -348,8 +348,8 @@ spec fn Session.could_be_sent(self, sent: Packet) -> Bool {
 
 // The same, of what it says of fingerprints. An engine that offers none has no use for a batch.
 spec fn Session.could_have_batch(self, sent: Packet) -> Bool {
-  batch = sent.batch else return @peer_offers != true
-  if @peer_offers == false { return false }
+  batch = sent.batch else return @peer?.offers_fingerprints != true
+  if @peer?.offers_fingerprints == false { return false }
   if not @timeline.offers_fingerprints { return true }
 
   played = sent.first + sent.inputs.size - sent.input_delay
@@ -363,7 +363,7 @@ fn Session.refusal(self, incoming: Packet) -> BadPacket? {
   if incoming.match_id != @match_id { return :wrong_match }
   if incoming.sender == @timeline.player { return :wrong_player }
 
-  is_from_another = @peer_id is some(id) and id != incoming.sender_id
+  is_from_another = @peer is some(peer) and peer.id != incoming.sender_id
   is_for_another = incoming.receiver_id is some(id) and id != @id
   if is_from_another or is_for_another { return :restarted }
 
@@ -377,7 +377,8 @@ fn Session.refusal(self, incoming: Packet) -> BadPacket? {
 fn Session.batch_fits(self, incoming: Packet) -> Bool {
   claim result == @could_have_batch(incoming)
 
-  if @peer_offers is some(offers) and offers != (incoming.batch is not none) { return false }
+  has_batch = incoming.batch is not none
+  if @peer is some(peer) and peer.offers_fingerprints != has_batch { return false }
   if not @timeline.offers_fingerprints { return true }
   batch = incoming.batch else return true
 
