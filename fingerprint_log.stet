@@ -8,7 +8,8 @@ pub type Fingerprint = u32
 // There's a checkpoint after every this many frames.
 pub const checkpoint_spacing = 10
 
-// How many of the latest a log remembers. At most 26 are ever still to be delivered or compared.
+// How many of the latest a log remembers. It has to cover bounds.stet's
+// `max_fingerprints_in_flight`.
 pub const capacity = 32
 
 // The first entry is checkpoint 10's.

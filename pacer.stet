@@ -9,7 +9,8 @@
 // That sum is the round trip, less the input delays, and so may be negative. A hold-up makes it
 // larger for a moment.
 
-import ./timeline { MaxRollback, max_input_delay, max_lead, max_reach }
+import ./bounds { max_input_delay, max_lead, max_reach }
+import ./timeline { MaxRollback }
 
 // The fewest frames that are played between two pauses, so that the slowing is hard to notice.
 pub const pause_spacing = 10

@@ -2,12 +2,12 @@
 // link that may deliver any packet that was ever sent, at any time, as often as it likes or never.
 // None of this is in the built library.
 
+import ./bounds { max_lead, max_lead_in_checkpoints, max_two_leads_in_checkpoints }
 import ./fight { Engine, Fight }
 import ./fingerprint_log { Fingerprint }
 import ./input_log { Buttons }
 import ./packet { Packet }
 import ./rollback { BadPacket, Config, Session }
-import ./timeline { max_lead }
 
 // The counts are how many frames the sender had played, had of its own inputs, had of the other's,
 // and had confirmed.
@@ -114,7 +114,7 @@ spec fn are_fingerprints_heard_truly(speaker: Side, listener: Session) -> Bool {
     and speaker.session.comparer.delivered <= count <= own_fingerprints(speaker.session).size
     and heard_fingerprints(listener) == own_fingerprints(speaker.session)[..count]
     and (not (offers and listener.timeline.offers_fingerprints)
-      or (heard(listener).size - delay(speaker.session)) / 10 - 12 <= count)
+      or (heard(listener).size - delay(speaker.session)) / 10 - max_lead_in_checkpoints <= count)
     and every sent in speaker.sent {
       (sent.packet.batch is not none) == offers
         and (not listener.timeline.offers_fingerprints
@@ -127,7 +127,7 @@ spec fn has_true_batch(sent: Sent, session: Session, listener_delay: Int) -> Boo
   batch = sent.packet.batch else return true
   end = batch.first + batch.fingerprints.size
   batch.first <= session.comparer.delivered
-    and (sent.played - listener_delay) / 10 - 24
+    and (sent.played - listener_delay) / 10 - max_two_leads_in_checkpoints
       <= batch.received
       <= heard_fingerprints(session).size
     and sent.played - max_lead <= sent.confirmed <= min(sent.played, sent.heard)

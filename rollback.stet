@@ -5,15 +5,16 @@
 must only panic explicitly
 
 import clock
+import ./bounds { max_fingerprints_in_flight, max_lead, max_reach, max_short_offset }
 import ./comparer { Batch, Comparer, Drift }
 import ./fight { Engine, Fight }
-import ./fingerprint_log { checkpoint_spacing, checkpoints_in }
+import ./fingerprint_log { checkpoint_spacing }
 import ./input_log { Buttons }
 import ./pacer { Pacer, pause_spacing }
 import ./packet { Packet, SessionId }
 import ./rehearsal { Rehearsal }
 import ./ring_log { RingLog }
-import ./timeline { InputDelay, MaxRollback, Player, Timeline, max_lead, max_reach }
+import ./timeline { InputDelay, MaxRollback, Player, Timeline }
 
 // Only these exports reach the engine, and only through Fight, which keeps track of its state.
 claim never uses Engine except [Session.advance, Session.settle, Rehearsal.advance]
@@ -85,9 +86,10 @@ pub type Session {
   claim @comparer.remote.size * 10 <= min(@timeline.local.size, @timeline.remote.size)
   // These keep the fingerprints that are still to be delivered or compared inside the logs.
   claim if @is_comparing() {
-    @timeline.remote.size / 10 <= @comparer.remote.size + 13
-      and @timeline.remote.size / 10 <= @comparer.delivered + 26
-      and (@comparer.drift is not none or @timeline.local.size / 10 <= @comparer.agreed + 26)
+    @timeline.remote.size / 10 <= @comparer.remote.size + bounds.max_reach_in_checkpoints
+      and @timeline.remote.size / 10 <= @comparer.delivered + max_fingerprints_in_flight
+      and (@comparer.drift is not none
+        or @timeline.local.size / 10 <= @comparer.agreed + max_fingerprints_in_flight)
   } else {
     @comparer.remote.size == 0 and @comparer.delivered == 0
   }
@@ -271,14 +273,15 @@ export fn Session.packet(self) -> List<u8> {
 }
 
 pub fn Session.outgoing(self) -> Packet {
+  // These are bounds.stet's `max_inputs_in_flight` and `max_fingerprints_in_flight`, written out.
   claim result.inputs.size <= 260
   claim if result.batch is some(batch) { batch.fingerprints.size <= 26 }
 
-  // An offset this small is written in two bytes. A larger one only comes with no fingerprints.
-  claim (result.received - result.first).abs() <= 255
+  // Each offset is short, unless it comes with no fingerprints.
+  claim (result.received - result.first).abs() <= max_short_offset
   claim if result.batch is some(batch) and not batch.fingerprints.is_empty() {
-    (batch.received - result.first / 10).abs() <= 255
-      and (batch.first - result.first / 10).abs() <= 255
+    (batch.received - result.first / 10).abs() <= max_short_offset
+      and (batch.first - result.first / 10).abs() <= max_short_offset
   }
 
   Packet {
@@ -339,7 +342,8 @@ export fn Session.receive(edit self, datagram: [u8]) fails BadPacket {
   if @timeline.offers_fingerprints and incoming.batch is some(batch) { @comparer.learn(batch) }
 }
 
-// Whether a packet's frame numbers fit what this session has played and heard.
+// Whether a packet's frame numbers fit what this session has played and heard. The 120 is
+// `max_lead`, written out so that the rule is apart from the code that it checks.
 spec fn Session.could_be_sent(self, sent: Packet) -> Bool {
   sent.received <= @frame() + @timeline.input_delay
     and sent.first <= @timeline.remote.size
@@ -347,6 +351,7 @@ spec fn Session.could_be_sent(self, sent: Packet) -> Bool {
 }
 
 // The same, of what it says of fingerprints. An engine that offers none has no use for a batch.
+// The 12 and the 24 are bounds.stet's `max_lead_in_checkpoints` and `max_two_leads_in_checkpoints`.
 spec fn Session.could_have_batch(self, sent: Packet) -> Bool {
   batch = sent.batch else return @peer?.offers_fingerprints != true
   if @peer?.offers_fingerprints == false { return false }
@@ -386,13 +391,11 @@ fn Session.batch_fits(self, incoming: Packet) -> Bool {
   leaves_gap = batch.first > @comparer.remote.size
   is_unconfirmed = batch.end() > min(incoming.frame(), incoming.received) / checkpoint_spacing
 
-  // To get as far as it has, the sender must have confirmed all but `max_lead` of its frames. That
-  // took a packet from this side, which by then had played all but its input delay of those, and
-  // confirmed all but `max_lead` more. A sender that held back more would have the logs forget
-  // fingerprints that are still needed.
+  // A sender that held back more than these bounds allow would have the logs forget fingerprints
+  // that are still needed.
   reached = incoming.frame() / checkpoint_spacing
   reached_here = (incoming.frame() - @timeline.input_delay) / checkpoint_spacing
-  lead = checkpoints_in(max_lead)
-  holds_back = batch.end() < reached - lead or batch.received < reached_here - 2 * lead
+  holds_back = batch.end() < reached - bounds.max_lead_in_checkpoints
+    or batch.received < reached_here - bounds.max_two_leads_in_checkpoints
   not (acknowledges_unsent or leaves_gap or is_unconfirmed or holds_back)
 }

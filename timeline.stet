@@ -1,21 +1,11 @@
 // Plays frames on guessed inputs, and rewinds and replays when a guess turns out to be wrong.
 
+import ./bounds { max_input_delay, max_lead, max_reach }
 import ./fight { Engine, Fight, Inputs, Snapshot }
 import ./fingerprint_log { Fingerprint, FingerprintLog, checkpoint_spacing, checkpoints_in }
 import ./input_log { Buttons, InputLog }
 
 pub type Player = one | two
-
-// The furthest that any game may run ahead of the other's inputs: two seconds at 60 frames a
-// second.
-export const max_lead = 120
-
-// The most frames by which a player's buttons may be put off.
-export const max_input_delay = 10
-
-// The furthest that one side's inputs may reach beyond those that it has of the other's. Twice this
-// many can be in flight, and they have to fit in a log and in a datagram.
-pub const max_reach = max_lead + max_input_delay
 
 // How many frames may be played on guesses. With none, neither side could make the first move.
 pub type MaxRollback = Int where 1 <= it <= max_lead

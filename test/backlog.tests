@@ -1,10 +1,11 @@
 // The most that one packet ever has to carry. That's 240 inputs if there are no input delays, and
 // 260 if both are as long as they can be.
 
+import /bounds { max_lead, max_short_offset }
 import /comparer { Batch }
 import /packet { Packet }
 import /rollback { max_packet_size }
-import /timeline { InputDelay, Player, max_lead }
+import /timeline { InputDelay, Player }
 import ./sides { Side, side }
 
 // Each side in turn has played as far as it may. The first one's next packet has the whole backlog,
@@ -64,7 +65,7 @@ test "the longest backlog of fingerprints is accepted, and a longer one is refus
 // The bounds are those that `Session.outgoing` claims.
 test "a packet fits with every part at its widest" {
   first = each(1 << 55, Size.largest())
-  near = first / 10 + each(-255, 255)
+  near = first / 10 + each(-max_short_offset, max_short_offset)
   batch = each(
     Batch { received: near, first: near, fingerprints: List.filled(26, u32.max_value()) },
     Batch { received: 0, first: 0, fingerprints: [] },
@@ -77,7 +78,7 @@ test "a packet fits with every part at its widest" {
     receiver_id: u32.max_value(),
     max_rollback: 120,
     input_delay: 10,
-    received: min(first + each(-255, 255), Size.largest()),
+    received: min(first + each(-max_short_offset, max_short_offset), Size.largest()),
     first,
     inputs: List.filled(260, u32.max_value()),
     batch,
