@@ -186,6 +186,8 @@ export fn Session.advance(edit self, buttons: Buttons) -> Progress {
     @frame() >= old @earliest_pause() and @earliest_pause() >= @frame() + 10
   }
 
+  // A pacer that never counted down would meet that, and never ease. So each frame that's played
+  // brings the next pause one closer, and a tick of waiting doesn't.
   spec countdown = old @pacer.countdown
   claim match result {
     :easing => countdown == 0 and @pacer.countdown == pause_spacing
@@ -194,7 +196,6 @@ export fn Session.advance(edit self, buttons: Buttons) -> Progress {
   }
 
   // **No needless rewind.** There's one at most, and it goes no further than the first wrong guess.
-  claim if start.guessed_right() { Engine.restore never called }
   claim Engine.restore.calls.size == if start.guessed_right() { 0 } else { 1 }
   claim before Engine.step(frame, _, _) {
     frame == old @frame() or not start.guessed_right_before(frame + 1)
@@ -237,7 +238,6 @@ export fn Session.settle(edit self) -> Size {
 
   // **No needless rewind.** There's one at most, and it goes back to the first wrong guess.
   spec start = old @timeline
-  claim if start.guessed_right() { Engine.restore never called }
   claim Engine.restore.calls.size == if start.guessed_right() { 0 } else { 1 }
   claim before Engine.step(frame, _, _) { not start.guessed_right_before(frame + 1) }
   claim start.guessed_right_before(@frame() - result)
