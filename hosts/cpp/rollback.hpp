@@ -32,7 +32,7 @@ enum class BadPacket {
   malformed,     // The bytes aren't a packet, or were damaged on the way.
   wrong_match,   // It has another match's id.
   wrong_player,  // It's an echo, or both sides think that they're the same player.
-  restarted,     // It's from, or meant for, another run of one of the games. See README.md.
+  restarted,     // It's from, or meant for, another run of one of the games. See GUIDE.md.
   impossible,    // Its frames or fingerprints can't have come from this match's other session.
 };
 

@@ -145,7 +145,7 @@ void random_duels_over_random_links_end_as_with_no_lag(Setup (*make_setup)(unsig
   CHECK(rewinds > 10'000 && longest_rewind == 120 && endings_undone > 50);
 }
 
-// README.md's advice: however they're split, the two delays have to add up to the round trip, and
+// GUIDE.md's advice: however they're split, the two delays have to add up to the round trip, and
 // two frames more for the gap that easing leaves alone.
 void delays_that_cover_the_round_trip_end_the_rewinds() {
   for (int lag = 1; lag <= 10; lag++) {

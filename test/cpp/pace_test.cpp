@@ -1,5 +1,5 @@
 // Plays long matches over links that keep to a timetable, and looks at who has to wait.
-// It reads README.md, so run it in the package's folder.
+// It reads GUIDE.md, so run it in the package's folder.
 #include <fstream>
 #include <map>
 #include <numeric>
@@ -165,10 +165,10 @@ void a_slower_clock_is_helped_without_being_pushed_past_its_limit() {
   }
 }
 
-// The delay that each row of README.md's table gives, by its ping.
+// The delay that each row of GUIDE.md's table gives, by its ping.
 std::map<int, int> advised_delays() {
   std::map<int, int> delays;
-  std::ifstream readme("README.md");
+  std::ifstream readme("GUIDE.md");
   for (std::string line; std::getline(readme, line);) {
     int ping, delay;
     if (std::sscanf(line.c_str(), "| %d ms | %d |", &ping, &delay) == 2) delays[ping] = delay;
