@@ -1,6 +1,15 @@
 # The finer points
 Read [README.md](README.md) first. This page has what you'll want once your game is running, and ends with the exact rules.
 
+## Mind what you mute
+A parry that only turns up in a replay is never heard if you mute every replay, as README.md's example does. To hear it late, keep track of which sounds you've played.
+
+## End a match
+Keep sending until `delivered_checkpoint()` covers the last blow or the drift, and for a moment after, so that the other side learns the same. Without fingerprints, go by `delivered_frames()`. Giving up on a silent peer is your decision, since the library has no clock.
+
+## Leave in the middle of a call
+While a session is calling your game, any use of it aborts, even from outside a call that has yielded its fiber. But you may destroy it, so long as that call never returns. So your `step` may exit though the session is static, and you may leave a match whose fiber you'll never resume. Its memory isn't given back then. If the call does return, the program aborts with a message. The same goes for a rehearsal.
+
 ## When a side eases
 The side that's in front, because it started first or has the faster clock, would suffer all of the rewinds. So it's told to sit out a tick now and then. Each such pause has the other side guess one frame more.
 
@@ -44,7 +53,7 @@ Checkpoint n is the state once n frames have been played, for n = 10, 20, 30 and
 
 Both sides report the same checkpoint as drift. The report never changes and the agreed count stops, even if later checkpoints match. The session plays on, and keeps sending and acknowledging fingerprints, and what to do is your choice. README.md's example voids the match, unless the last blow was agreed before the games drifted, since the other side may then have named the winner.
 
-If either engine offers none, then none are sent, nothing is agreed or delivered, and no drift is reported. So the example goes by `confirmed_frames()` once `peer_lacks_fingerprints()` is true. If your own engine offers none, always go by that.
+If either engine offers none, then none are sent, nothing is agreed or delivered, and no drift is reported. So README.md's example goes by `confirmed_frames()` once `peer_lacks_fingerprints()` is true. If your own engine offers none, always go by that.
 
 **A difference isn't seen if it heals between two checkpoints, or leaves the fingerprint the same.**
 
@@ -68,7 +77,12 @@ When `receive` returns `restarted`:
 
 There's no handshake, which leaves one limit. A packet that was sent before its sender had accepted any can't show whom it was meant for. So a session that has restarted may accept one, and the frames that it confirms may differ from those that the other side confirmed with the old run. Those are at most the first `max_rollback` + `input_delay` frames, by the sender's settings, since all that it sends once it's tied to the old run is refused.
 
+## Settings that are refused
+Making a session throws `std::invalid_argument` if `max_rollback` is outside 1 to 120, `input_delay` is outside 0 to 10, or `player` is neither of the two. So does making a rehearsal with a depth outside 1 to 120, or with a game that offers no fingerprints.
+
 ## What it costs
+Packets are at most 1,200 bytes, and usually under 100. Each has a CRC-32, so a damaged one is refused as `malformed`, and is no worse than a lost one.
+
 A session holds under 3 KB, at most `max_rollback` snapshots and a buffer for one more, however long the match. With every guess wrong and `max_rollback` at 8, a tick took about 1 µs with 64-byte snapshots, 14 µs with 64 KB and 0.5 ms with 1 MB, apart from the game's own rules.
 
 ## The exact rules
