@@ -24,7 +24,9 @@ fn Link.run(edit self, event: Event) {
     :settle(player) => _ = @sides[Int(player)].settle()
     :send(player) => {
       sender = @sides[Int(player)]
-      @inboxes[1 - Int(player)].push((sender.session.packet(), sender.pressed.size))
+      datagram = sender.session.packet()
+      expect datagram.size <= 1200  // The claim that says so is only tried on some of these calls.
+      @inboxes[1 - Int(player)].push((datagram, sender.pressed.size))
     }
     :deliver(player, age) => {
       inbox = @inboxes[Int(player)]
